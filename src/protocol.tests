@@ -1,0 +1,27 @@
+test "a sale is read, however its words are spaced" {
+  expect parse(each("SALE s1 r-1 north Shirt_9.L 2", " SALE  s1\tr-1 north Shirt_9.L 02 "))
+    == :sell(
+      SaleId { stand: "s1", receipt: "r-1" },
+      Sale { zone: "north", item: "Shirt_9.L", quantity: 2 },
+    )
+}
+
+test "a quantity runs from one to a million" {
+  _ = parse("SALE s r north cap {each(1, 1_000_000)}")
+  bad = each("0", "-1", "+1", "1.5", "1000001", "99999999999999999999", "two")
+  expect parse("SALE s r north cap {bad}") fails :bad_arguments
+}
+
+test "a name is up to 64 plain characters" {
+  _ = parse("SALE s r north {"x".repeat(64)} 1")
+  bad: Text = each("x".repeat(65), "a:b", "é", "*", "a\0b")
+  expect parse("SALE {bad} r north cap 1") fails :bad_arguments
+  expect parse("SALE s {bad} north cap 1") fails :bad_arguments
+  expect parse("SALE s r {bad} cap 1") fails :bad_arguments
+  expect parse("SALE s r north {bad} 1") fails :bad_arguments
+}
+
+expect parse("SALE s r north cap") fails :bad_arguments
+expect parse("sale s r north cap 1") fails :unknown_command
+expect parse("") fails :unknown_command
+expect parse([255, 254]) fails :unknown_command

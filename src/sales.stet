@@ -1,0 +1,25 @@
+// What a sale is, and the words that the rest of the broker uses for one.
+
+const max_name_size = 64
+const max_quantity = 1_000_000
+
+// Names have no spaces or colons, so they can go into a reply as they are.
+const name_characters =
+  ascii_set_where(c => c is 'a'..='z' | 'A'..='Z' | '0'..='9' | '-' | '_' | '.')
+
+pub type Name = Text where is_name(it)
+pub type Quantity = Int where 1 <= it <= max_quantity
+
+// A whole second since 1970. The range is wider than the clock's.
+pub type Second = Int where -(1 << 40) <= it <= 1 << 40
+
+// Each stand numbers its own receipts.
+pub data SaleId { stand: Name, receipt: Name }
+pub data Sale { zone: Name, item: Name, quantity: Quantity }
+
+fn is_name(text: Str) -> Bool {
+  1 <= text.size <= max_name_size and text.bytes.all(byte => name_characters.has(byte))
+}
+
+// Why a stand or a runner is turned away. The name of each case is the word in the reply.
+pub type Refusal = conflict
