@@ -19,4 +19,12 @@ pub fn Broker.sell(edit self, id: SaleId, sale: Sale) {
   @ledger.add(Record { id, sale, time: @now })
 }
 
+pub fn Broker.void(edit self, id: SaleId) {
+  claim fails == ((old self).ledger.find(id) is none)
+
+  record = @ledger.find(id) else fail Refusal.unknown_sale
+  if record.is_voided { return }
+  @ledger.void(record)
+}
+
 pub fn Broker.set_time(edit self, now: Second) { @now = now }

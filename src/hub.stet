@@ -7,7 +7,7 @@ must only panic explicitly
 import ./broker { Broker }
 import ./sales { Refusal, Sale, SaleId, Second }
 
-pub shared port Hub = LiveBroker { sell }
+pub shared port Hub = LiveBroker { sell, void }
 
 pub type LiveBroker { broker: Broker }
 
@@ -20,4 +20,9 @@ fn LiveBroker.catch_up(edit self) { @broker.set_time(this_second()) }
 pub fn LiveBroker.sell(edit self, id: SaleId, sale: Sale) fails Refusal {
   @catch_up()
   @broker.sell(id, sale)
+}
+
+pub fn LiveBroker.void(edit self, id: SaleId) fails Refusal {
+  @catch_up()
+  @broker.void(id)
 }

@@ -2,7 +2,8 @@
 import sorted
 import ./sales { Sale, SaleId, Second }
 
-pub data Record { id: SaleId, sale: Sale, time: Second }
+// A voided sale is kept, so that it isn't counted if its stand sends it again.
+pub data Record { id: SaleId, sale: Sale, time: Second, is_voided: Bool = false }
 
 // A record's time, stand and receipt.
 type Position = (Int, Text, Text)
@@ -36,4 +37,11 @@ pub fn Ledger.add(edit self, record: Record) {
 
   @times[record.id] = record.time
   _ = @by_time.put(position(record.id, record.time), record)
+}
+
+pub fn Ledger.void(edit self, record: Record) {
+  proved require @find(record.id) == record
+  claim @find(record.id) == Record { ..record, is_voided: true }
+
+  _ = @by_time.put(position(record.id, record.time), Record { ..record, is_voided: true })
 }

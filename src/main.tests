@@ -36,6 +36,15 @@ test "when clients race to use a receipt, one of them gets it" {
   })
 }
 
+test "a void needs a sale from the same stand, and can be sent again" {
+  with_server(() => {
+    expect send("stand", "VOID s1 1\n") == "ERR unknown_sale\n"
+    expect send("stand", "SALE s1 1 north cap 2\nVOID s2 1\n") == "OK\nERR unknown_sale\n"
+    expect send("reconnected", "VOID s1 1\nVOID s1 1\n") == "OK\nOK\n"
+    expect send("stand", "SALE s1 1 north mug 1\n") == "ERR conflict\n"
+  })
+}
+
 // ## Connections
 
 test "bad arguments are refused, and anything that isn't a command closes the connection" {

@@ -3,7 +3,7 @@ import ./sales { Name, Quantity, Sale, SaleId }
 
 pub const max_line_size = 512
 
-pub type Command = sell(id: SaleId, sale: Sale)
+pub type Command = sell(id: SaleId, sale: Sale) | void(id: SaleId)
 
 // The name of each case is the word in the reply.
 pub type BadLine = unknown_command | bad_arguments
@@ -15,6 +15,7 @@ pub fn parse(line: [u8]) -> Command {
   arguments = words[1..]
   command = match verb {
     "SALE" => parse_sale(arguments)
+    "VOID" => parse_void(arguments)
     else => fail BadLine.unknown_command
   }
 
@@ -30,6 +31,11 @@ fn parse_sale(arguments: [Str]) -> Command? {
   }
 
   :sell(try parse_id(stand, receipt), sale)
+}
+
+fn parse_void(arguments: [Str]) -> Command? {
+  [stand, receipt] = arguments else return none
+  :void(try parse_id(stand, receipt))
 }
 
 fn parse_id(stand: Str, receipt: Str) -> SaleId? {

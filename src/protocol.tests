@@ -21,6 +21,9 @@ test "a name is up to 64 plain characters" {
   expect parse("SALE s r north {bad} 1") fails :bad_arguments
 }
 
+expect parse("VOID s1 r1") == :void(SaleId { stand: "s1", receipt: "r1" })
+expect parse("VOID s1") fails :bad_arguments
+expect parse("VOID s1 r1 cap") fails :bad_arguments
 expect parse("SALE s r north cap") fails :bad_arguments
 expect parse("sale s r north cap 1") fails :unknown_command
 expect parse("") fails :unknown_command

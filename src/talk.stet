@@ -33,6 +33,7 @@ pub fn handle_connection(edit connection: listener.Connection) {
 fn run(command: Command) -> Text {
   match command {
     :sell(id, sale) => Hub.sell(id, sale)
+    :void(id) => Hub.void(id)
   }
 
   "OK"
