@@ -1,6 +1,7 @@
 // The sales that the broker remembers, in order of time. Every ranking is counted from these.
 import sorted
 import ./sales { Sale, SaleId, Second }
+import ./scopes { Area, Period }
 
 // A voided sale is kept, so that it isn't counted if its stand sends it again.
 pub data Record { id: SaleId, sale: Sale, time: Second, is_voided: Bool = false }
@@ -27,6 +28,36 @@ pub fn Ledger.new() -> Ledger { Ledger {} }
 
 fn position(id: SaleId, time: Second) -> Position { (time, id.stand, id.receipt) }
 
+// What one record adds to an item's total.
+pub spec fn units_in(record: Record, area: Area, period: Period, item: Text) -> Int {
+  is_counted = record.sale.item == item
+    and not record.is_voided
+    and (area is :stadium or area == :zone(record.sale.zone))
+    and period.first <= record.time <= period.last
+
+  if is_counted { record.sale.quantity } else { 0 }
+}
+
+// A fresh count of an item, which looks at every record. The claims about rankings rest on this.
+pub spec fn Ledger.sold(self, area: Area, period: Period, item: Text) -> Int {
+  @by_time.entries().sum(entry => units_in(entry.value, area, period, item))
+}
+
+// Returns the units sold of each item. It visits only the records in the period.
+pub fn Ledger.totals(self, area: Area, period: Period) -> Map<Text, Int> {
+  claim every item: Text { (result.get(item) else 0) == @sold(area, period, item) }
+
+  var totals = Map<Text, Int>()
+  start: Position = (period.first, "", "")
+  end: Position = (period.last + 1, "", "")
+  for entry in @by_time.iter().at_least(start).less_than(end) {
+    Record { sale, is_voided, .. } = entry.value
+    if not is_voided and area.has(sale.zone) { totals.get_or_insert(sale.item, 0) += sale.quantity }
+  }
+
+  totals
+}
+
 pub fn Ledger.find(self, id: SaleId) -> read Record? {
   @by_time.get(position(id, try @times.get(id)))
 }
@@ -34,6 +65,10 @@ pub fn Ledger.find(self, id: SaleId) -> read Record? {
 pub fn Ledger.add(edit self, record: Record) {
   proved require @find(record.id) is none
   claim @find(record.id) == record
+  claim every area: Area, period: Period, item: Text {
+    @sold(area, period, item)
+      == (old self).sold(area, period, item) + units_in(record, area, period, item)
+  }
 
   @times[record.id] = record.time
   _ = @by_time.put(position(record.id, record.time), record)
@@ -42,6 +77,10 @@ pub fn Ledger.add(edit self, record: Record) {
 pub fn Ledger.void(edit self, record: Record) {
   proved require @find(record.id) == record
   claim @find(record.id) == Record { ..record, is_voided: true }
+  claim every area: Area, period: Period, item: Text {
+    @sold(area, period, item)
+      == (old self).sold(area, period, item) - units_in(record, area, period, item)
+  }
 
   _ = @by_time.put(position(record.id, record.time), Record { ..record, is_voided: true })
 }

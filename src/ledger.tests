@@ -1,0 +1,31 @@
+import ./sales { Name, Quantity }
+
+fn record(receipt: Name, zone: Name, item: Name, quantity: Quantity, time: Second) -> Record {
+  Record { id: SaleId { stand: "s1", receipt }, sale: Sale { zone, item, quantity }, time }
+}
+
+fn sample() -> Ledger {
+  var ledger = Ledger.new()
+  ledger.add(record("1", "north", "cap", 1, 30))
+  ledger.add(record("2", "north", "cap", 2, 10))
+  ledger.add(record("3", "south", "cap", 4, 20))
+  ledger.add(record("4", "north", "mug", 8, 20))
+  ledger
+}
+
+fn Ledger.listed(self, area: Area, first: Int, last: Second) -> Text {
+  @totals(area, Period { first, last }).map((item, units) => "{item}={units}").sorted().join(" ")
+}
+
+expect sample().listed(:stadium, 10, 30) == "cap=7 mug=8"
+expect sample().listed(:stadium, 11, 29) == "cap=4 mug=8"
+expect sample().listed(:stadium, 30, 10) == ""
+expect sample().listed(:zone("north"), 10, 30) == "cap=3 mug=8"
+expect sample().listed(:zone("east"), 10, 30) == ""
+
+test "a void changes only the periods that its sale was in" {
+  var ledger = sample()
+  ledger.void(record("2", "north", "cap", 2, 10))
+  expect ledger.listed(:stadium, 0, 15) == ""
+  expect ledger.listed(:stadium, 15, 99) == "cap=5 mug=8"
+}
