@@ -1,4 +1,6 @@
 // The sales that the broker remembers, in order of time. Every ranking is counted from these.
+part proofs/ledger
+
 import sorted
 import ./sales { Sale, SaleId, Second }
 import ./scopes { Area, Period }
@@ -8,6 +10,7 @@ pub data Record { id: SaleId, sale: Sale, time: Second, is_voided: Bool = false 
 
 // A record's time, stand and receipt.
 type Position = (Int, Text, Text)
+type Entry = sorted.Entry<Position, Record>
 
 pub type Ledger {
   by_time: sorted.SortedMap<Position, Record> = sorted.SortedMap.new(),
@@ -40,7 +43,11 @@ pub spec fn units_in(record: Record, area: Area, period: Period, item: Text) -> 
 
 // A fresh count of an item, which looks at every record. The claims about rankings rest on this.
 pub spec fn Ledger.sold(self, area: Area, period: Period, item: Text) -> Int {
-  @by_time.entries().sum(entry => units_in(entry.value, area, period, item))
+  units_among(@by_time.entries(), area, period, item)
+}
+
+spec fn units_among(entries: [Entry], area: Area, period: Period, item: Text) -> Int {
+  entries.sum(entry => units_in(entry.value, area, period, item))
 }
 
 // Returns the units sold of each item. It visits only the records in the period.
@@ -50,7 +57,16 @@ pub fn Ledger.totals(self, area: Area, period: Period) -> Map<Text, Int> {
   var totals = Map<Text, Int>()
   start: Position = (period.first, "", "")
   end: Position = (period.last + 1, "", "")
+  proof @by_time.is_ascending_when_valid()
+  proof only_the_range_counts(@by_time.entries(), start, end, area, period)
   for entry in @by_time.iter().at_least(start).less_than(end) {
+    invariant _rest.is_valid() and not _rest.is_reversed()
+    invariant every left in _rest.entries() { period.first <= left.value.time <= period.last }
+    invariant every item: Text {
+      (totals.get(item) else 0) + units_among(_rest.entries(), area, period, item)
+        == @sold(area, period, item)
+    }
+
     Record { sale, is_voided, .. } = entry.value
     if not is_voided and area.has(sale.zone) { totals.get_or_insert(sale.item, 0) += sale.quantity }
   }

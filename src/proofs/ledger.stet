@@ -1,0 +1,30 @@
+part of ledger
+
+// The entries before `start` and from `end` on are outside the period, so a count can skip them.
+proof fn only_the_range_counts(
+  entries: [Entry],
+  start: Position,
+  end: Position,
+  area: Area,
+  period: Period,
+) {
+  require sorted.is_ascending(entries)
+  require every entry in entries { entry.key.0 == entry.value.time }
+  require start == (period.first, "", ""), end == (period.last + 1, "", "")
+  claim every item: Text {
+    units_among(sorted.entries_below(sorted.entries_from(entries, start), end), area, period, item)
+      == units_among(entries, area, period, item)
+  }
+
+  spec earlier = sorted.entries_below(entries, start)
+  spec rest = sorted.entries_from(entries, start)
+  spec later = sorted.entries_from(rest, end)
+  sorted.keys_are_ordered(sorted.keys_of(entries) + [sorted.WrappedKey { key: start }])
+  sorted.ranges_split_at_key(entries, sorted.WrappedKey { key: start })
+  sorted.keys_are_ordered(sorted.keys_of(rest) + [sorted.WrappedKey { key: end }])
+  sorted.ranges_split_at_key(rest, sorted.WrappedKey { key: end })
+  prove every entry in earlier { entry.value.time < period.first }
+  prove every entry in later { entry.value.time > period.last }
+  prove every item: Text { units_among(earlier, area, period, item) == 0 }
+  prove every item: Text { units_among(later, area, period, item) == 0 }
+}
