@@ -1,4 +1,6 @@
 // Running totals that are kept in ranking order, so that a change costs no sort.
+part proofs/tally
+
 import sorted
 
 // Far more than a full ledger can hold of one item.
@@ -47,11 +49,18 @@ pub fn Tally.top(self, size: Size) -> List<Text> {
   claim is_top(result, size, item => @units_of(item))
 
   var items = List<Text>()
+  spec entries = @order.entries()
   for entry in @order.iter() {
+    invariant _rest.is_valid() and not _rest.is_reversed()
+    invariant items.size <= size and items.size <= entries.size
+    invariant identical(_rest.entries(), entries[items.size..])
+    invariant every i, item in items { item == entries[i].key.1 }
+
     if items.size == size { break }
     items.push(entry.key.1)
   }
 
+  proof first_entries_are_top(self, items, size)
   items
 }
 
