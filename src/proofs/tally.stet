@@ -7,11 +7,19 @@ proof fn first_entries_are_top(tally: Tally, items: [Text], size: Int) {
 
   spec entries = tally.order.entries()
   tally.order.is_ascending_when_valid()
-  prove every entry in entries { entry.key.0 == -tally.units_of(entry.key.1) and entry.key.0 < 0 }
-  prove every j in 0..entries.size {
-    every i in 0..j { is_ahead(entries[i].key.1, entries[j].key.1, item => tally.units_of(item)) }
+  prove every entry in entries {
+    entry.key.0 == -tally.units_of(entry.key.1) and entry.key.0 < 0
   }
+
+  prove every j in 0..entries.size {
+    every i in 0..j {
+      is_ahead(entries[i].key.1, entries[j].key.1, item => tally.units_of(item))
+    }
+  }
+
   prove every other: Text {
-    if tally.units_of(other) > 0 { any entry in entries { entry.key.1 == other } }
+    if tally.units_of(other) > 0 {
+      any entry in entries { entry.key.1 == other }
+    }
   }
 }
