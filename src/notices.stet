@@ -1,5 +1,7 @@
 // What a runner has been told of its places in a ranking, and the notice that brings it up to date.
 
+part proofs/notices
+
 pub const max_place = 100
 
 // The best seller is in place 1.
@@ -83,12 +85,24 @@ pub fn View.catch_up(edit self, ranking: [Text]) -> List<Change> {
 
   if not @is_behind(ranking) { return [] }
   after = @places.within(ranking)
+  spec next = View { places: @places, items: after }
   var changes = List<Change>()
   for index, item in @items {
+    invariant every other: Text {
+      has_left = @items.find(other) is some(at) and at < index and not after.has(other)
+      applied(changes, other, @place_of(other)) == if has_left { none } else { @place_of(other) }
+    }
+
     if not after.has(item) { changes.push(:departure(item, @places.first + index)) }
   }
 
   for index, item in after {
+    invariant every other: Text {
+      is_pending = after.find(other) is some(at) and at >= index
+      applied(changes, other, @place_of(other))
+        == if is_pending { @place_of(other) } else { next.place_of(other) }
+    }
+
     to = @places.first + index
     match @items.find(item) {
       none => changes.push(:arrival(item, to))
@@ -96,6 +110,10 @@ pub fn View.catch_up(edit self, ranking: [Text]) -> List<Change> {
         changes.push(:move(item, @places.first + earlier, to))
       }
     }
+  }
+
+  if changes.is_empty() {
+    proof same_places_mean_same_items(self, next)
   }
 
   @items = after
