@@ -7,7 +7,7 @@ must only panic explicitly
 import ./broker { Broker }
 import ./sales { Refusal, Sale, SaleId, Second }
 
-pub shared port Hub = LiveBroker { sell, void }
+pub shared port Hub = LiveBroker { now, sell, void }
 
 pub type LiveBroker { broker: Broker }
 
@@ -17,9 +17,14 @@ fn this_second() -> Second { Clock.now().seconds() }
 
 fn LiveBroker.catch_up(edit self) { @broker.set_time(this_second()) }
 
-pub fn LiveBroker.sell(edit self, id: SaleId, sale: Sale) fails Refusal {
+pub fn LiveBroker.now(edit self) -> Second {
   @catch_up()
-  @broker.sell(id, sale)
+  @broker.now
+}
+
+pub fn LiveBroker.sell(edit self, id: SaleId, sale: Sale, time: Second?) fails Refusal {
+  @catch_up()
+  @broker.sell(id, sale, time)
 }
 
 pub fn LiveBroker.void(edit self, id: SaleId) fails Refusal {

@@ -100,3 +100,27 @@ pub fn Ledger.void(edit self, record: Record) {
 
   _ = @by_time.put(position(record.id, record.time), Record { ..record, is_voided: true })
 }
+
+// Drops the records from before `time`.
+pub fn Ledger.forget_before(edit self, time: Int) {
+  claim every id: SaleId {
+    @find(id)
+      == if (old self).find(id) is some(record) and record.time >= time { record } else { none }
+  }
+
+  claim every area: Area, period: Period, item: Text {
+    if period.first >= time {
+      @sold(area, period, item) == (old self).sold(area, period, item)
+    }
+  }
+
+  while @by_time.first() is some(oldest) and oldest.value.time < time {
+    invariant every id: SaleId {
+      @find(id) == (old self).find(id)
+        or (@find(id) is none and (old self).find(id) is some(record) and record.time < time)
+    }
+
+    @times.swap_remove(oldest.value.id)
+    _ = @by_time.pop_first()
+  }
+}

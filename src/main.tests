@@ -15,6 +15,10 @@ fn send(connection: Str, text: Str) -> Text {
 
 fn receive(connection: Str) -> Text { send(connection, "") }
 
+fn broker_time() -> Int {
+  send("clock", "TIME\n").trim().trim_prefix("OK ").to_int() else panic("TIME gave no time")
+}
+
 // ## Stands
 
 test "a receipt can be sent again, but not used for a different sale" {
@@ -42,6 +46,15 @@ test "a void needs a sale from the same stand, and can be sent again" {
     expect send("stand", "SALE s1 1 north cap 2\nVOID s2 1\n") == "OK\nERR unknown_sale\n"
     expect send("reconnected", "VOID s1 1\nVOID s1 1\n") == "OK\nOK\n"
     expect send("stand", "SALE s1 1 north mug 1\n") == "ERR conflict\n"
+  })
+}
+
+test "a stand can say when a sale happened, within reason" {
+  with_server(() => {
+    now = broker_time()
+    expect send("stand", "SALE s1 1 north cap 1 {now - 3600}\n") == "OK\n"
+    expect send("stand", "SALE s1 2 north cap 1 {now - 7 * 3600}\n") == "ERR too_old\n"
+    expect send("stand", "SALE s1 3 north cap 1 {now + 3600}\n") == "ERR in_the_future\n"
   })
 }
 

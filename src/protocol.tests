@@ -3,6 +3,7 @@ test "a sale is read, however its words are spaced" {
     == :sell(
       SaleId { stand: "s1", receipt: "r-1" },
       Sale { zone: "north", item: "Shirt_9.L", quantity: 2 },
+      none,
     )
 }
 
@@ -21,6 +22,12 @@ test "a name is up to 64 plain characters" {
   expect parse("SALE s r north {bad} 1") fails :bad_arguments
 }
 
+expect parse("SALE s r north cap 1 1800000000") is :sell(_, _, some(1_800_000_000))
+expect parse("SALE s r north cap 1 -5") fails :bad_arguments
+expect parse("SALE s r north cap 1 9223372036854775807") fails :bad_arguments
+expect parse("SALE s r north cap 1 5 5") fails :bad_arguments
+expect parse("TIME") == :time
+expect parse("TIME now") fails :bad_arguments
 expect parse("VOID s1 r1") == :void(SaleId { stand: "s1", receipt: "r1" })
 expect parse("VOID s1") fails :bad_arguments
 expect parse("VOID s1 r1 cap") fails :bad_arguments

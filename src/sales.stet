@@ -22,4 +22,4 @@ fn is_name(text: Str) -> Bool {
 }
 
 // Why a stand or a runner is turned away. The name of each case is the word in the reply.
-pub type Refusal = conflict | unknown_sale
+pub type Refusal = conflict | unknown_sale | too_old | in_the_future

@@ -32,7 +32,8 @@ pub fn handle_connection(edit connection: listener.Connection) {
 
 fn run(command: Command) -> Text {
   match command {
-    :sell(id, sale) => Hub.sell(id, sale)
+    :time => return "OK {Hub.now()}"
+    :sell(id, sale, time) => Hub.sell(id, sale, time)
     :void(id) => Hub.void(id)
   }
 
