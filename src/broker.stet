@@ -1,13 +1,14 @@
 // The broker's state and its rules. Nothing here waits or reads the clock.
 import ./ledger { Ledger, Record }
+import ./quotas { Quotas }
 import ./sales { Refusal, Sale, SaleId, Second }
 import ./scopes { max_window }
 
 const max_seconds_ahead = 60  // how far a stand's clock may be ahead of the broker's
 
-pub type Broker { pub readonly now: Second, ledger: Ledger = Ledger.new() }
+pub type Broker { pub readonly now: Second, quotas: Quotas, ledger: Ledger = Ledger.new() }
 
-pub fn Broker.new(now: Second) -> Broker { Broker { now } }
+pub fn Broker.new(now: Second, quotas: Quotas = Quotas {}) -> Broker { Broker { now, quotas } }
 
 // Counts a sale, unless it's a repeat of one that the broker already has. If its stand gives no
 // time, it happened now.
@@ -24,6 +25,7 @@ pub fn Broker.sell(edit self, id: SaleId, sale: Sale, stand_time: Second?) {
   time = stand_time else @now
   if time < oldest_kept(@now) { fail Refusal.too_old }
   if time > @now + max_seconds_ahead { fail Refusal.in_the_future }
+  if @ledger.lack_of_room(sale.item, @quotas) is some(reason) { fail reason }
   @ledger.add(Record { id, sale, time })
 }
 

@@ -38,3 +38,28 @@ test "a sale is forgotten once no window can reach it" {
   expect broker.void(receipt(1)) fails :unknown_sale
   broker.ring_up(1, "mug", 1)
 }
+
+// ## Quotas
+
+test "a full broker refuses new sales, but takes repeats and voids, and recovers in time" {
+  var broker = Broker.new(kickoff, Quotas { sales: 2 })
+  broker.ring_up(1, "cap", 1, kickoff - 21_599)
+  broker.ring_up(2, "cap", 1)
+  expect broker.ring_up(3, "cap", 1) fails :too_many_sales
+  broker.ring_up(2, "cap", 1)
+  broker.void(receipt(2))
+
+  broker.set_time(kickoff + 1)
+  broker.ring_up(3, "cap", 1)
+}
+
+test "an item takes up room until its last sale is forgotten" {
+  var broker = Broker.new(kickoff, Quotas { items: 1 })
+  broker.ring_up(1, "cap", 1)
+  broker.ring_up(2, "cap", 1, kickoff + 1)
+  broker.set_time(kickoff + 21_600)
+  expect broker.ring_up(3, "mug", 1) fails :too_many_items
+
+  broker.set_time(kickoff + 21_601)
+  broker.ring_up(3, "mug", 1)
+}

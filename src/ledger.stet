@@ -2,7 +2,8 @@
 part proofs/ledger
 
 import sorted
-import ./sales { Sale, SaleId, Second }
+import ./quotas { Quotas, max_sales }
+import ./sales { Refusal, Sale, SaleId, Second }
 import ./scopes { Area, Period }
 
 // A voided sale is kept, so that it isn't counted if its stand sends it again.
@@ -15,8 +16,13 @@ type Entry = sorted.Entry<Position, Record>
 pub type Ledger {
   by_time: sorted.SortedMap<Position, Record> = sorted.SortedMap.new(),
   times: Map<SaleId, Second> = Map(),
+  records_by_item: Map<Text, Int> = Map(),  // how many records name each item
 }
-  claim @by_time.is_valid()
+  claim @by_time.is_valid() and @by_time.size <= max_sales
+  claim every item: Text {
+    (@records_by_item.get(item) else 0)
+      == @by_time.entries().count(entry => entry.value.sale.item == item)
+  }
 
   // The two maps list the same sales, so no receipt is in the ledger twice.
   claim every id, time in @times {
@@ -78,8 +84,19 @@ pub fn Ledger.find(self, id: SaleId) -> read Record? {
   @by_time.get(position(id, try @times.get(id)))
 }
 
+// Returns the reason why there's no room for another sale of this item, if there is one.
+pub fn Ledger.lack_of_room(self, item: Text, quotas: Quotas) -> Refusal? {
+  claim if result is none { @size() < max_sales }
+
+  if @size() >= quotas.sales { return :too_many_sales }
+  is_new = not @records_by_item.has(item)
+  if is_new and @records_by_item.size >= quotas.items { :too_many_items } else { none }
+}
+
+pub fn Ledger.size(self) -> Int { @by_time.size }
+
 pub fn Ledger.add(edit self, record: Record) {
-  proved require @find(record.id) is none
+  proved require @find(record.id) is none and @size() < max_sales
   claim @find(record.id) == record
   claim every area: Area, period: Period, item: Text {
     @sold(area, period, item)
@@ -87,6 +104,7 @@ pub fn Ledger.add(edit self, record: Record) {
   }
 
   @times[record.id] = record.time
+  @records_by_item.increment(record.sale.item)
   _ = @by_time.put(position(record.id, record.time), record)
 }
 
@@ -121,6 +139,9 @@ pub fn Ledger.forget_before(edit self, time: Int) {
     }
 
     @times.swap_remove(oldest.value.id)
+    item = oldest.value.sale.item
+    @records_by_item[item] -= 1
+    if @records_by_item[item] == 0 { @records_by_item.swap_remove(item) }
     _ = @by_time.pop_first()
   }
 }

@@ -22,4 +22,11 @@ fn is_name(text: Str) -> Bool {
 }
 
 // Why a stand or a runner is turned away. The name of each case is the word in the reply.
-pub type Refusal = conflict | unknown_sale | too_old | in_the_future
+pub type Refusal =
+  | conflict
+  | unknown_sale
+  | too_old
+  | in_the_future
+  | too_many_sales
+  | too_many_items
+  | out_of_memory

@@ -1,5 +1,6 @@
 // Handles one connection: it reads each line, carries it out, and sends the reply.
 import net
+import server/config
 import server/listener
 import ./hub { Hub }
 import ./protocol { BadLine, Command }
@@ -33,11 +34,19 @@ pub fn handle_connection(edit connection: listener.Connection) {
 fn run(command: Command) -> Text {
   match command {
     :time => return "OK {Hub.now()}"
-    :sell(id, sale, time) => Hub.sell(id, sale, time)
+    :sell(id, sale, time) => {
+      check_memory()
+      Hub.sell(id, sale, time)
+    }
     :void(id) => Hub.void(id)
   }
 
   "OK"
+}
+
+// The quotas may allow more than a small machine has room for.
+fn check_memory() {
+  if not config.has_memory_for_growth() { fail Refusal.out_of_memory }
 }
 
 pub fn send_goodbye(socket: net.Conn, reason: listener.EndReason) {

@@ -1,0 +1,9 @@
+// How much the broker holds, which bounds its memory and the work of one command.
+
+pub const max_sales = 1_000_000
+
+// Tests pass smaller ones.
+pub data Quotas {
+  sales: Size = max_sales,  // including voided ones
+  items: Size = 10_000,     // different items among those sales
+} where sales <= max_sales
