@@ -15,10 +15,14 @@ pub type Board {
 }
   claim is_top(@leaders, max_place, item => @tally.units_of(item))
 
-pub fn Board.new() -> Board {
-  claim result.views.is_empty() and every item: Text { result.tally.units_of(item) == 0 }
+pub fn Board.new(totals: Map<Text, Int>) -> Board {
+  proved require every item: Text { 0 <= total_of(totals, item) <= max_units }
+  claim result.views.is_empty()
+  claim every item: Text { result.tally.units_of(item) == total_of(totals, item) }
 
-  Board {}
+  var board = Board {}, nobody = Set<ClientId>()
+  board.roll(totals, Map(), edit nobody)
+  board
 }
 
 // ## Subscribers

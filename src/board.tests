@@ -3,9 +3,7 @@ const bo = Subscriber { client: ClientId(2), name: "rest" }
 
 // Ann follows places 1 and 2, and Bo follows 3 and 4. Both are up to date.
 fn sample() -> Board {
-  var board = Board.new(), to_wake = Set<ClientId>()
-  totals = Map<Text, Int>.of_pairs([("cap", 40), ("mug", 30), ("pin", 20), ("scarf", 10)])
-  board.roll(totals, Map(), edit to_wake)
+  var board = Board.new(Map.of_pairs([("cap", 40), ("mug", 30), ("pin", 20), ("scarf", 10)]))
   board.subscribe(ann, Places { first: 1, last: 2 })
   board.subscribe(bo, Places { first: 3, last: 4 })
   expect board.take_notice(ann) == [:arrival("cap", 1), :arrival("mug", 2)]

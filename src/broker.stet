@@ -1,46 +1,128 @@
-// The broker's state and its rules. Nothing here waits or reads the clock.
+// The broker's state and its rules. Nothing here waits or reads the clock. A method that can change
+// a ranking returns the clients to wake.
+import ./board { Board, ClientId, Subscriber }
 import ./ledger { Ledger, Record }
+import ./notices { Change, Places }
 import ./quotas { Quotas }
 import ./sales { Refusal, Sale, SaleId, Second }
-import ./scopes { max_window }
+import ./scopes { Scope, max_window }
 
 const max_seconds_ahead = 60  // how far a stand's clock may be ahead of the broker's
 
-pub type Broker { pub readonly now: Second, quotas: Quotas, ledger: Ledger = Ledger.new() }
+pub type Broker {
+  pub readonly now: Second,
+  quotas: Quotas,
+  ledger: Ledger = Ledger.new(),
+  boards: Map<Scope, Board> = Map(),  // A board lasts as long as it has subscribers.
+}
+  // **Totals.** The rolling totals always equal a fresh count.
+  claim every scope, board in @boards { is_fresh(board, scope, @ledger, @now) }
+
+spec fn is_fresh(board: Board, scope: Scope, sales: Ledger, now: Second) -> Bool {
+  every item: Text {
+    board.tally.units_of(item) == sales.sold(scope.area, scope.period_at(now), item)
+  }
+}
 
 pub fn Broker.new(now: Second, quotas: Quotas = Quotas {}) -> Broker { Broker { now, quotas } }
 
+// ## Stands
+
 // Counts a sale, unless it's a repeat of one that the broker already has. If its stand gives no
 // time, it happened now.
-pub fn Broker.sell(edit self, id: SaleId, sale: Sale, stand_time: Second?) {
+pub fn Broker.sell(edit self, id: SaleId, sale: Sale, stand_time: Second?) -> Set<ClientId> {
   // A receipt that's sent again changes nothing.
   claim if (old self).ledger.find(id) is not none { identical(self, old self) }
 
   if @ledger.find(id) is some(earlier) {
     is_same_time = stand_time is none or stand_time == earlier.time
     if earlier.sale != sale or not is_same_time { fail Refusal.conflict }
-    return
+    return Set()
   }
 
   time = stand_time else @now
   if time < oldest_kept(@now) { fail Refusal.too_old }
   if time > @now + max_seconds_ahead { fail Refusal.in_the_future }
   if @ledger.lack_of_room(sale.item, @quotas) is some(reason) { fail reason }
-  @ledger.add(Record { id, sale, time })
+
+  record = Record { id, sale, time }
+  @ledger.add(record)
+  add_to_boards(edit @boards, @now, record, sale.quantity)
 }
 
-pub fn Broker.void(edit self, id: SaleId) {
+pub fn Broker.void(edit self, id: SaleId) -> Set<ClientId> {
   claim fails == ((old self).ledger.find(id) is none)
 
-  record = @ledger.find(id) else fail Refusal.unknown_sale
-  if record.is_voided { return }
+  record = copy (@ledger.find(id) else fail Refusal.unknown_sale)
+  if record.is_voided { return Set() }
   @ledger.void(record)
+  add_to_boards(edit @boards, @now, record, -record.sale.quantity)
 }
+
+// Changes the total of a record's item, on each board whose scope has that record in it now.
+fn add_to_boards(
+  edit boards: Map<Scope, Board>,
+  now: Second,
+  record: Record,
+  change: Int,
+) -> Set<ClientId> {
+  var to_wake = Set<ClientId>()
+  for scope, edit board in boards {
+    if scope.area.has(record.sale.zone) and scope.period_at(now).has(record.time) {
+      board.add(record.sale.item, change, edit to_wake)
+    }
+  }
+
+  to_wake
+}
+
+// ## Time
 
 // The first second of the longest window.
 fn oldest_kept(now: Second) -> Int { now - max_window + 1 }
 
-pub fn Broker.set_time(edit self, now: Second) {
+// Moves every window, by any amount. If the clock has been set back, they move back too.
+pub fn Broker.set_time(edit self, now: Second) -> Set<ClientId> {
+  var to_wake = Set<ClientId>()
+  if now == @now { return to_wake }
+
+  for scope, edit board in @boards {
+    before = scope.period_at(@now)
+    after = scope.period_at(now)
+    entered = @ledger.totals(scope.area, after.outside(before))
+    left = @ledger.totals(scope.area, before.outside(after))
+    board.roll(entered, left, edit to_wake)
+  }
+
   @now = now
   @ledger.forget_before(oldest_kept(now))
+  to_wake
+}
+
+// ## Runners
+
+pub fn Broker.subscribe(edit self, scope: Scope, subscriber: Subscriber, places: Places) {
+  if not @boards.has(scope) {
+    if @boards.size >= @quotas.rankings { fail Refusal.too_many_rankings }
+    @boards[scope] = Board.new(@ledger.totals(scope.area, scope.period_at(@now)))
+  }
+
+  @boards[scope].subscribe(subscriber, places)
+}
+
+// It's safe to repeat this.
+pub fn Broker.unsubscribe(edit self, scope: Scope, subscriber: Subscriber) {
+  edit board = @boards.get(scope) else return
+  board.unsubscribe(subscriber)
+  if board.views.is_empty() { @boards.swap_remove(scope) }
+}
+
+pub fn Broker.has_notice(self, scope: Scope, subscriber: Subscriber) -> Bool {
+  @boards.get(scope) is some(board) and board.has_notice(subscriber)
+}
+
+// Returns the changes since the subscriber's last notice, or none if it isn't subscribed.
+pub fn Broker.take_notice(edit self, scope: Scope, subscriber: Subscriber) -> List<Change>? {
+  edit board = @boards.get(scope) else return none
+  board.take_notice(subscriber)
 }

@@ -1,4 +1,5 @@
 import ./sales { Name, Quantity }
+import ./scopes { Window }
 
 const kickoff = 1_800_000_000
 
@@ -6,7 +7,86 @@ fn receipt(number: Int) -> SaleId { SaleId { stand: "s1", receipt: "{number}" } 
 
 // Sells in the north concourse.
 fn Broker.ring_up(edit self, number: Int, item: Name, quantity: Quantity, time: Second? = none) {
-  @sell(receipt(number), Sale { zone: "north", item, quantity }, time)
+  _ = @sell(receipt(number), Sale { zone: "north", item, quantity }, time)
+}
+
+fn north(window: Window) -> Scope { Scope { area: :zone("north"), window } }
+
+fn runner(name: Name) -> Subscriber { Subscriber { client: ClientId(1), name } }
+
+const top_three = Places { first: 1, last: 3 }
+
+fn Broker.leaders(self, scope: Scope) -> List<Text> { @boards[scope].leaders }
+
+fn broker_with(scopes: [Scope]) -> Broker {
+  var broker = Broker.new(kickoff)
+  for scope in scopes { broker.subscribe(scope, runner("top"), top_three) }
+
+  broker
+}
+
+// ## Rankings
+
+test "a sale counts from its own second, for as many seconds as the window has" {
+  var broker = broker_with([north(600)])
+  broker.ring_up(1, "cap", 1, kickoff + 10)
+
+  // The clock is set back twice along the way.
+  for (seconds, is_counted) in [
+    (9, false),
+    (10, true),
+    (609, true),
+    (610, false),
+    (609, true),
+    (0, false),
+    (5000, false),
+  ] {
+    _ = broker.set_time(kickoff + seconds)
+    expect broker.leaders(north(600)).has("cap") == is_counted
+  }
+}
+
+test "a void of an old sale takes nothing from a later period" {
+  var broker = broker_with([north(60), north(600)])
+  broker.ring_up(1, "cap", 5)
+  _ = broker.set_time(kickoff + 100)
+  broker.ring_up(2, "cap", 3)
+  broker.ring_up(3, "mug", 2)
+  broker.ring_up(4, "pin", 4, kickoff + 1)
+
+  _ = broker.void(receipt(1))
+  expect broker.leaders(north(60)) == ["cap", "mug"]
+  expect broker.leaders(north(600)) == ["pin", "cap", "mug"]
+
+  // Nor is it taken away again when its time is up.
+  _ = broker.set_time(kickoff + 601)
+  expect broker.leaders(north(600)) == ["cap", "mug"]
+}
+
+test "a voided sale stays voided if both are sent again" {
+  var broker = broker_with([north(600)])
+  broker.ring_up(1, "cap", 5)
+  broker.ring_up(2, "cap", 1)
+  broker.ring_up(3, "mug", 2)
+  for _ in 0..2 {
+    _ = broker.void(receipt(1))
+    broker.ring_up(1, "cap", 5)
+    expect broker.leaders(north(600)) == ["mug", "cap"]
+  }
+}
+
+test "subscriptions to different places share a board, until the last of them ends" {
+  var broker = broker_with([north(600)])
+  broker.subscribe(north(600), runner("rest"), Places { first: 2, last: 9 })
+  expect broker.boards.size == 1
+
+  broker.unsubscribe(north(600), runner("top"))
+  broker.ring_up(1, "cap", 2)
+  broker.ring_up(2, "mug", 1)
+  expect broker.take_notice(north(600), runner("rest")) == [:arrival("mug", 2)]
+
+  broker.unsubscribe(north(600), runner("rest"))
+  expect broker.boards.is_empty()
 }
 
 // ## Times
@@ -22,7 +102,7 @@ test "a sale can be as old as the longest window, and up to a minute ahead" {
 test "a repeat can leave out its time, but can't give another" {
   var broker = Broker.new(kickoff)
   broker.ring_up(1, "cap", 1)
-  broker.set_time(kickoff + 5)
+  _ = broker.set_time(kickoff + 5)
   broker.ring_up(1, "cap", 1)
   broker.ring_up(1, "cap", 1, kickoff)
   expect broker.ring_up(1, "cap", 1, kickoff + 5) fails :conflict
@@ -31,10 +111,10 @@ test "a repeat can leave out its time, but can't give another" {
 test "a sale is forgotten once no window can reach it" {
   var broker = Broker.new(kickoff)
   broker.ring_up(1, "cap", 1)
-  broker.set_time(kickoff + 21_599)
-  broker.void(receipt(1))
+  _ = broker.set_time(kickoff + 21_599)
+  _ = broker.void(receipt(1))
 
-  broker.set_time(kickoff + 21_600)
+  _ = broker.set_time(kickoff + 21_600)
   expect broker.void(receipt(1)) fails :unknown_sale
   broker.ring_up(1, "mug", 1)
 }
@@ -47,9 +127,9 @@ test "a full broker refuses new sales, but takes repeats and voids, and recovers
   broker.ring_up(2, "cap", 1)
   expect broker.ring_up(3, "cap", 1) fails :too_many_sales
   broker.ring_up(2, "cap", 1)
-  broker.void(receipt(2))
+  _ = broker.void(receipt(2))
 
-  broker.set_time(kickoff + 1)
+  _ = broker.set_time(kickoff + 1)
   broker.ring_up(3, "cap", 1)
 }
 
@@ -57,9 +137,16 @@ test "an item takes up room until its last sale is forgotten" {
   var broker = Broker.new(kickoff, Quotas { items: 1 })
   broker.ring_up(1, "cap", 1)
   broker.ring_up(2, "cap", 1, kickoff + 1)
-  broker.set_time(kickoff + 21_600)
+  _ = broker.set_time(kickoff + 21_600)
   expect broker.ring_up(3, "mug", 1) fails :too_many_items
 
-  broker.set_time(kickoff + 21_601)
+  _ = broker.set_time(kickoff + 21_601)
   broker.ring_up(3, "mug", 1)
+}
+
+test "the quota on rankings doesn't stop anyone from joining one that's there" {
+  var broker = Broker.new(kickoff, Quotas { rankings: 1 })
+  broker.subscribe(north(60), runner("a"), top_three)
+  expect broker.subscribe(north(61), runner("b"), top_three) fails :too_many_rankings
+  broker.subscribe(north(60), runner("b"), top_three)
 }

@@ -15,7 +15,7 @@ pub fn new() -> LiveBroker { LiveBroker { broker: Broker.new(this_second()) } }
 
 fn this_second() -> Second { Clock.now().seconds() }
 
-fn LiveBroker.catch_up(edit self) { @broker.set_time(this_second()) }
+fn LiveBroker.catch_up(edit self) { _ = @broker.set_time(this_second()) }
 
 pub fn LiveBroker.now(edit self) -> Second {
   @catch_up()
@@ -24,10 +24,10 @@ pub fn LiveBroker.now(edit self) -> Second {
 
 pub fn LiveBroker.sell(edit self, id: SaleId, sale: Sale, time: Second?) fails Refusal {
   @catch_up()
-  @broker.sell(id, sale, time)
+  _ = @broker.sell(id, sale, time)
 }
 
 pub fn LiveBroker.void(edit self, id: SaleId) fails Refusal {
   @catch_up()
-  @broker.void(id)
+  _ = @broker.void(id)
 }

@@ -3,7 +3,7 @@ part proofs/ledger
 
 import sorted
 import ./quotas { Quotas, max_sales }
-import ./sales { Refusal, Sale, SaleId, Second }
+import ./sales { Refusal, Sale, SaleId, Second, max_quantity }
 import ./scopes { Area, Period }
 
 // A voided sale is kept, so that it isn't counted if its stand sends it again.
@@ -42,13 +42,15 @@ pub spec fn units_in(record: Record, area: Area, period: Period, item: Text) -> 
   is_counted = record.sale.item == item
     and not record.is_voided
     and (area is :stadium or area == :zone(record.sale.zone))
-    and period.first <= record.time <= period.last
+    and period.start <= record.time < period.end
 
   if is_counted { record.sale.quantity } else { 0 }
 }
 
 // A fresh count of an item, which looks at every record. The claims about rankings rest on this.
 pub spec fn Ledger.sold(self, area: Area, period: Period, item: Text) -> Int {
+  claim 0 <= result <= max_sales * max_quantity
+
   units_among(@by_time.entries(), area, period, item)
 }
 
@@ -61,13 +63,13 @@ pub fn Ledger.totals(self, area: Area, period: Period) -> Map<Text, Int> {
   claim every item: Text { (result.get(item) else 0) == @sold(area, period, item) }
 
   var totals = Map<Text, Int>()
-  start: Position = (period.first, "", "")
-  end: Position = (period.last + 1, "", "")
+  start: Position = (period.start, "", "")
+  end: Position = (period.end, "", "")
   proof @by_time.is_ascending_when_valid()
   proof only_the_range_counts(@by_time.entries(), start, end, area, period)
   for entry in @by_time.iter().at_least(start).less_than(end) {
     invariant _rest.is_valid() and not _rest.is_reversed()
-    invariant every left in _rest.entries() { period.first <= left.value.time <= period.last }
+    invariant every left in _rest.entries() { period.start <= left.value.time < period.end }
     invariant every item: Text {
       (totals.get(item) else 0) + units_among(_rest.entries(), area, period, item)
         == @sold(area, period, item)
@@ -127,7 +129,7 @@ pub fn Ledger.forget_before(edit self, time: Int) {
   }
 
   claim every area: Area, period: Period, item: Text {
-    if period.first >= time {
+    if period.start >= time {
       @sold(area, period, item) == (old self).sold(area, period, item)
     }
   }

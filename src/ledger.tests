@@ -13,15 +13,15 @@ fn sample() -> Ledger {
   ledger
 }
 
-fn Ledger.listed(self, area: Area, first: Int, last: Second) -> Text {
-  @totals(area, Period { first, last }).map((item, units) => "{item}={units}").sorted().join(" ")
+fn Ledger.listed(self, area: Area, start: Int, end: Int) -> Text {
+  @totals(area, Period { start, end }).map((item, units) => "{item}={units}").sorted().join(" ")
 }
 
-expect sample().listed(:stadium, 10, 30) == "cap=7 mug=8"
-expect sample().listed(:stadium, 11, 29) == "cap=4 mug=8"
+expect sample().listed(:stadium, 10, 31) == "cap=7 mug=8"
+expect sample().listed(:stadium, 11, 30) == "cap=4 mug=8"
 expect sample().listed(:stadium, 30, 10) == ""
-expect sample().listed(:zone("north"), 10, 30) == "cap=3 mug=8"
-expect sample().listed(:zone("east"), 10, 30) == ""
+expect sample().listed(:zone("north"), 10, 31) == "cap=3 mug=8"
+expect sample().listed(:zone("east"), 10, 31) == ""
 
 test "a void changes only the periods that its sale was in" {
   var ledger = sample()

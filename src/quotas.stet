@@ -6,4 +6,5 @@ pub const max_sales = 1_000_000
 pub data Quotas {
   sales: Size = max_sales,  // including voided ones
   items: Size = 10_000,     // different items among those sales
+  rankings: Size = 256,     // different scopes that have subscribers
 } where sales <= max_sales

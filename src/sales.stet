@@ -1,7 +1,7 @@
 // What a sale is, and the words that the rest of the broker uses for one.
 
 const max_name_size = 64
-const max_quantity = 1_000_000
+pub const max_quantity = 1_000_000
 
 // Names have no spaces or colons, so they can go into a reply as they are.
 const name_characters =
@@ -29,4 +29,5 @@ pub type Refusal =
   | in_the_future
   | too_many_sales
   | too_many_items
+  | too_many_rankings
   | out_of_memory

@@ -10,7 +10,7 @@ proof fn only_the_range_counts(
 ) {
   require sorted.is_ascending(entries)
   require every entry in entries { entry.key.0 == entry.value.time }
-  require start == (period.first, "", ""), end == (period.last + 1, "", "")
+  require start == (period.start, "", ""), end == (period.end, "", "")
   claim every item: Text {
     units_among(sorted.entries_below(sorted.entries_from(entries, start), end), area, period, item)
       == units_among(entries, area, period, item)
@@ -23,8 +23,8 @@ proof fn only_the_range_counts(
   sorted.ranges_split_at_key(entries, sorted.WrappedKey { key: start })
   sorted.keys_are_ordered(sorted.keys_of(rest) + [sorted.WrappedKey { key: end }])
   sorted.ranges_split_at_key(rest, sorted.WrappedKey { key: end })
-  prove every entry in earlier { entry.value.time < period.first }
-  prove every entry in later { entry.value.time > period.last }
+  prove every entry in earlier { entry.value.time < period.start }
+  prove every entry in later { entry.value.time >= period.end }
   prove every item: Text { units_among(earlier, area, period, item) == 0 }
   prove every item: Text { units_among(later, area, period, item) == 0 }
 }
