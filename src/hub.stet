@@ -1,33 +1,88 @@
-// The one broker that all connections share, kept in step with the clock.
+// The one broker that all connections share. This keeps it in step with the clock, and wakes the
+// clients that have notices.
 //
 // It's edited in place, since a draft would have to copy its sorted maps. A panic in one of these
 // methods would end the server, so their guards have to be proved.
 must only panic explicitly
 
+import tasks
+import ./board { ClientId, Subscriber }
 import ./broker { Broker }
+import ./notices { Change, Places }
 import ./sales { Refusal, Sale, SaleId, Second }
+import ./scopes { Scope }
 
-pub shared port Hub = LiveBroker { now, sell, void }
+const ranking_changed = tasks.Notify.new()
 
-pub type LiveBroker { broker: Broker }
+pub shared port Hub = LiveBroker {
+  catch_up,
+  now,
+  new_client,
+  sell,
+  void,
+  subscribe,
+  unsubscribe,
+  has_notice,
+  take_notice,
+}
+
+pub type LiveBroker { broker: Broker, client_count: Int = 0 }
 
 pub fn new() -> LiveBroker { LiveBroker { broker: Broker.new(this_second()) } }
 
+pub fn wake_key(client: ClientId) -> tasks.Notify { ranking_changed.derive(Int(client)) }
+
+fn wake(clients: Set<ClientId>) {
+  for client in clients { wake_key(client).wake_all() }
+}
+
 fn this_second() -> Second { Clock.now().seconds() }
 
-fn LiveBroker.catch_up(edit self) { _ = @broker.set_time(this_second()) }
+// Moves the windows as each second begins, even if nothing is sold.
+pub fn follow_the_clock() {
+  loop {
+    now = Clock.now()
+    if tasks.sleep(now.round_down(1s) + 1s - now) is not :woke { return }
+    Hub.catch_up()
+  }
+}
+
+pub fn LiveBroker.catch_up(edit self) { wake(@broker.set_time(this_second())) }
 
 pub fn LiveBroker.now(edit self) -> Second {
   @catch_up()
   @broker.now
 }
 
+pub fn LiveBroker.new_client(edit self) -> ClientId {
+  @client_count += 1
+  ClientId(@client_count)
+}
+
 pub fn LiveBroker.sell(edit self, id: SaleId, sale: Sale, time: Second?) fails Refusal {
   @catch_up()
-  _ = @broker.sell(id, sale, time)
+  wake(@broker.sell(id, sale, time))
 }
 
 pub fn LiveBroker.void(edit self, id: SaleId) fails Refusal {
   @catch_up()
-  _ = @broker.void(id)
+  wake(@broker.void(id))
+}
+
+pub fn LiveBroker.subscribe(edit self, scope: Scope, subscriber: Subscriber, places: Places)
+    fails Refusal {
+  @catch_up()
+  @broker.subscribe(scope, subscriber, places)
+}
+
+pub fn LiveBroker.unsubscribe(edit self, scope: Scope, subscriber: Subscriber) {
+  @broker.unsubscribe(scope, subscriber)
+}
+
+pub fn LiveBroker.has_notice(self, scope: Scope, subscriber: Subscriber) -> Bool {
+  @broker.has_notice(scope, subscriber)
+}
+
+pub fn LiveBroker.take_notice(edit self, scope: Scope, subscriber: Subscriber) -> List<Change>? {
+  @broker.take_notice(scope, subscriber)
 }

@@ -1,6 +1,6 @@
 // These tests run the real main on a simulated network and clock.
 import tasks
-import server/scenarios { checkpoint, send_sigterm, write_bytes, write_bytes_until }
+import server/scenarios { checkpoint, send_sigterm, wait, write_bytes, write_bytes_until }
 
 with scenarios
 
@@ -55,6 +55,64 @@ test "a stand can say when a sale happened, within reason" {
     expect send("stand", "SALE s1 1 north cap 1 {now - 3600}\n") == "OK\n"
     expect send("stand", "SALE s1 2 north cap 1 {now - 7 * 3600}\n") == "ERR too_old\n"
     expect send("stand", "SALE s1 3 north cap 1 {now + 3600}\n") == "ERR in_the_future\n"
+  })
+}
+
+// ## Runners
+
+test "after a goal, a shirt takes the lead, and each runner hears only of its own places" {
+  with_server(() => {
+    _ = send("stand", "SALE s1 1 north scarf 3\nSALE s1 2 north cap 2\nSALE s9 1 south mug 50\n")
+    expect send("ann", "SUB top north 600 1-2\n") == "OK\nNOTICE top arrive:scarf:1 arrive:cap:2\n"
+    expect send("bo", "SUB best * 600 1-1\n") == "OK\nNOTICE best arrive:mug:1\n"
+    expect send("cy", "SUB next north 600 3-5\n") == "OK\n"
+
+    _ = send("stand", "SALE s1 3 north shirt-9 10\n")
+    expect receive("ann") == "NOTICE top depart:cap:2 arrive:shirt-9:1 move:scarf:1:2\n"
+    expect receive("bo") == ""
+    expect receive("cy") == "NOTICE next arrive:cap:3\n"
+
+    _ = send("stand", "SALE s1 4 north shirt-9 1\n")
+    expect receive("ann") == "" and receive("bo") == "" and receive("cy") == ""
+
+    _ = send("stand", "VOID s1 3\n")
+    expect receive("ann") == "NOTICE top depart:shirt-9:1 move:scarf:2:1 arrive:cap:2\n"
+    expect receive("cy") == "NOTICE next depart:cap:3 arrive:shirt-9:3\n"
+  })
+}
+
+test "time alone brings a notice, in the second that a sale leaves the window" {
+  with_server(() => {
+    sold_at = broker_time()
+    _ = send("stand", "SALE s1 1 north cap 1 {sold_at}\n")
+    expect send("ann", "SUB top north 10 1-5\n") == "OK\nNOTICE top arrive:cap:1\n"
+    expect write_bytes("ann", "", 20s).bytes() == "NOTICE top depart:cap:1\n"
+    expect broker_time() == sold_at + 10
+  })
+}
+
+test "a subscription's name belongs to its connection, until it unsubscribes" {
+  with_server(() => {
+    expect send("ann", "SUB top north 60 1-5\nSUB top * 60 1-5\n") == "OK\nERR name_in_use\n"
+    expect send("bo", "UNSUB top\nSUB top north 60 1-5\n") == "ERR unknown_subscription\nOK\n"
+    expect send("ann", "UNSUB top\n") == "OK\n"
+
+    _ = send("stand", "SALE s1 1 north cap 1\n")
+    expect receive("ann") == ""
+    expect receive("bo") == "NOTICE top arrive:cap:1\n"
+    expect send("ann", "SUB top * 60 1-5\n") == "OK\nNOTICE top arrive:cap:1\n"
+  })
+}
+
+test "a runner that only listens stays connected, but a silent stand doesn't" {
+  with_server(() => {
+    _ = send("ann", "SUB top north 60 1-5\n")
+    _ = send("stand", "TIME\n")
+    wait(2h)
+    expect receive("stand") == "BYE idle\n"
+
+    _ = send("another stand", "SALE s1 1 north cap 1\n")
+    expect receive("ann") == "NOTICE top arrive:cap:1\n"
   })
 }
 

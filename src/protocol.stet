@@ -1,9 +1,16 @@
-// The lines that clients send. README.md describes them.
+// The lines that clients send, and the notices that they get. README.md describes them.
+import ./notices { Change, Place, Places }
 import ./sales { Name, Quantity, Sale, SaleId, Second }
+import ./scopes { Area, Scope, Window }
 
 pub const max_line_size = 512
 
-pub type Command = time | sell(id: SaleId, sale: Sale, time: Second?) | void(id: SaleId)
+pub type Command =
+  | time
+  | sell(id: SaleId, sale: Sale, time: Second?)
+  | void(id: SaleId)
+  | subscribe(name: Name, scope: Scope, places: Places)
+  | unsubscribe(name: Name)
 
 // The name of each case is the word in the reply.
 pub type BadLine = unknown_command | bad_arguments
@@ -17,6 +24,8 @@ pub fn parse(line: [u8]) -> Command {
     "TIME" => parse_time(arguments)
     "SALE" => parse_sale(arguments)
     "VOID" => parse_void(arguments)
+    "SUB" => parse_subscription(arguments)
+    "UNSUB" => parse_unsubscription(arguments)
     else => fail BadLine.unknown_command
   }
 
@@ -51,4 +60,34 @@ fn parse_void(arguments: [Str]) -> Command? {
 
 fn parse_id(stand: Str, receipt: Str) -> SaleId? {
   SaleId { stand: try Name.of(stand), receipt: try Name.of(receipt) }
+}
+
+fn parse_subscription(arguments: [Str]) -> Command? {
+  [name, zone, seconds, places] = arguments else return none
+  area: Area = if zone == "*" { :stadium } else { :zone(try Name.of(zone)) }
+  window = try Window.of(try seconds.parse_digits(10))
+  :subscribe(try Name.of(name), Scope { area, window }, try parse_places(places))
+}
+
+// Reads a range such as `1-5`.
+fn parse_places(text: Str) -> Places? {
+  (from, to) = text.cut('-')
+  first = try Place.of(try from.parse_digits(10))
+  last = try Place.of(try (try to).parse_digits(10))
+  if first <= last { Places { first, last } } else { none }
+}
+
+fn parse_unsubscription(arguments: [Str]) -> Command? {
+  [name] = arguments else return none
+  :unsubscribe(try Name.of(name))
+}
+
+pub fn notice_line(subscription: Name, changes: [Change]) -> Text {
+  words = changes.map(change => match change {
+    :arrival(item, to) => "arrive:{item}:{to}"
+    :departure(item, from) => "depart:{item}:{from}"
+    :move(item, from, to) => "move:{item}:{from}:{to}"
+  })
+
+  "NOTICE {subscription} {words.join(" ")}\n"
 }

@@ -35,3 +35,27 @@ expect parse("SALE s r north cap") fails :bad_arguments
 expect parse("sale s r north cap 1") fails :unknown_command
 expect parse("") fails :unknown_command
 expect parse([255, 254]) fails :unknown_command
+
+expect parse("SUB top north 600 1-5")
+  == :subscribe("top", Scope { area: :zone("north"), window: 600 }, Places { first: 1, last: 5 })
+
+expect parse("SUB last * 21600 100-100")
+  == :subscribe("last", Scope { area: :stadium, window: 21_600 }, Places { first: 100, last: 100 })
+
+expect parse("UNSUB top") == :unsubscribe("top")
+expect parse("UNSUB") fails :bad_arguments
+
+test "a subscription's window and places have to be in range" {
+  expect parse("SUB top north {each("0", "21601", "10m")} 1-5") fails :bad_arguments
+  expect parse(
+    "SUB top north 600 {each("5", "0-5", "1-101", "5-4", "1-", "-5", "1-2-3")}"
+  ) fails :bad_arguments
+}
+
+test "any bytes after a verb are parsed or refused, without a panic" (rest: List<u8>) {
+  verb = each("TIME ", "SALE s r z i ", "VOID ", "SUB n z 1 ", "UNSUB ")
+  _ = parse(concat([verb, rest])) catch e {
+    expect e == :bad_arguments
+    return
+  }
+}

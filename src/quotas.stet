@@ -1,6 +1,7 @@
 // How much the broker holds, which bounds its memory and the work of one command.
 
 pub const max_sales = 1_000_000
+pub const max_subscriptions = 32  // for each connection
 
 // Tests pass smaller ones.
 pub data Quotas {

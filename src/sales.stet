@@ -30,4 +30,7 @@ pub type Refusal =
   | too_many_sales
   | too_many_items
   | too_many_rankings
+  | too_many_subscriptions
+  | name_in_use
+  | unknown_subscription
   | out_of_memory

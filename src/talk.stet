@@ -1,13 +1,18 @@
-// Handles one connection: it reads each line, carries it out, and sends the reply.
+// Handles one connection, which gets a reply to each line that it sends, and notices in between.
+//
+// Notices aren't queued. Each is worked out when its connection is ready to send it, so a slow
+// runner holds up nobody and skips straight to the latest ranking.
 import net
-import server/config
 import server/listener
-import ./hub { Hub }
-import ./protocol { BadLine, Command }
+import ./hub
+import ./protocol { BadLine }
 import ./sales { Refusal }
+import ./session { Session }
+
+const idle_timeout = 1h  // A stand may sell nothing for a whole half.
 
 pub const options: listener.Options = listener.Options {
-  idle_timeout: 1h,  // A stand may sell nothing for a whole half.
+  idle_timeout,
   read_timeout: 30s,
   request_read_timeout: 30s,
   shutdown_timeout: 4s,
@@ -15,10 +20,21 @@ pub const options: listener.Options = listener.Options {
 }
 
 pub fn handle_connection(edit connection: listener.Connection) {
+  var session = Session.new()
   loop {
+    // A runner may only listen. TCP keepalive drops a dead one.
+    connection.idle_timeout = if session.has_subscriptions() { forever } else { idle_timeout }
     connection.mark_idle()
-    line = connection.read_line(protocol.max_line_size)
-    reply = run(protocol.parse(line)) catch e {
+    input = connection.read_line_or(
+      protocol.max_line_size,
+      hub.wake_key(session.client),
+      () => session.has_notices(),
+    )
+
+    // A reply never overtakes a notice that was due before its command arrived.
+    send_notices(edit connection, session)
+    line = input else continue
+    reply = session.run(protocol.parse(line)) catch e {
       match e {
         // The client may be speaking another protocol, so its later lines mustn't run as commands.
         BadLine(:unknown_command) => return connection.send("ERR unknown_command\n")
@@ -28,25 +44,13 @@ pub fn handle_connection(edit connection: listener.Connection) {
     }
 
     connection.send("{reply}\n")
+    send_notices(edit connection, session)
   }
 }
 
-fn run(command: Command) -> Text {
-  match command {
-    :time => return "OK {Hub.now()}"
-    :sell(id, sale, time) => {
-      check_memory()
-      Hub.sell(id, sale, time)
-    }
-    :void(id) => Hub.void(id)
-  }
-
-  "OK"
-}
-
-// The quotas may allow more than a small machine has room for.
-fn check_memory() {
-  if not config.has_memory_for_growth() { fail Refusal.out_of_memory }
+fn send_notices(edit connection: listener.Connection, client: Session) {
+  lines = client.take_notices()
+  if not lines.is_empty() { connection.send(lines) }
 }
 
 pub fn send_goodbye(socket: net.Conn, reason: listener.EndReason) {

@@ -1,0 +1,76 @@
+// One client's subscriptions, and the commands that it sends.
+import server/config
+import ./board { ClientId, Subscriber }
+import ./hub { Hub }
+import ./notices { Places }
+import ./protocol { Command }
+import ./quotas { max_subscriptions }
+import ./sales { Name, Refusal }
+import ./scopes { Scope }
+
+// However the connection ends, even in a panic, its subscriptions are dropped and leave the hub.
+unique type Subscription { scope: Scope, subscriber: Subscriber }
+  cleanup Hub.unsubscribe(scope, subscriber)
+
+pub type Session { pub readonly client: ClientId, subscriptions: List<Subscription> = [] }
+
+pub fn Session.new() -> Session { Session { client: Hub.new_client() } }
+
+pub fn Session.has_subscriptions(self) -> Bool { not @subscriptions.is_empty() }
+
+// Returns the reply.
+pub fn Session.run(edit self, command: Command) -> Text {
+  match command {
+    :time => return "OK {Hub.now()}"
+    :sell(id, sale, time) => {
+      check_memory()
+      Hub.sell(id, sale, time)
+    }
+    :void(id) => Hub.void(id)
+    :subscribe(name, scope, places) => @subscribe(name, scope, places)
+    :unsubscribe(name) => {
+      index = @find(name) else fail Refusal.unknown_subscription
+      _ = @subscriptions.remove(index)
+    }
+  }
+
+  "OK"
+}
+
+fn Session.find(self, name: Name) -> Size? {
+  @subscriptions.find_where(subscription => subscription.subscriber.name == name)
+}
+
+fn Session.subscribe(edit self, name: Name, scope: Scope, places: Places) {
+  if @find(name) is not none { fail Refusal.name_in_use }
+  if @subscriptions.size >= max_subscriptions { fail Refusal.too_many_subscriptions }
+  check_memory()
+
+  subscription = Subscription { scope, subscriber: Subscriber { client: @client, name } }
+  Hub.subscribe(scope, subscription.subscriber, places)
+  @subscriptions.push(subscription)
+}
+
+// The quotas may allow more than a small machine has room for.
+fn check_memory() {
+  if not config.has_memory_for_growth() { fail Refusal.out_of_memory }
+}
+
+pub fn Session.has_notices(self) -> Bool {
+  @subscriptions.any(subscription => Hub.has_notice(subscription.scope, subscription.subscriber))
+}
+
+// Returns a line for each subscription whose places have changed. The hub takes them as delivered,
+// so they have to be sent.
+pub fn Session.take_notices(self) -> Text {
+  var lines = ""
+  for subscription in @subscriptions {
+    changes = Hub.take_notice(subscription.scope, subscription.subscriber)
+      else panic("the hub keeps a subscription until it's dropped")
+    if not changes.is_empty() {
+      lines.add(protocol.notice_line(subscription.subscriber.name, changes))
+    }
+  }
+
+  lines
+}
