@@ -1,5 +1,7 @@
+import ./model { PlainSale, Question, Runner }
+import ./protocol
 import ./sales { Name, Quantity }
-import ./scopes { Window }
+import ./scopes { Area, Window }
 
 const kickoff = 1_800_000_000
 
@@ -149,4 +151,108 @@ test "the quota on rankings doesn't stop anyone from joining one that's there" {
   broker.subscribe(north(60), runner("a"), top_three)
   expect broker.subscribe(north(61), runner("b"), top_three) fails :too_many_rankings
   broker.subscribe(north(60), runner("b"), top_three)
+}
+
+// ## Against a fresh count
+
+// With so few of each, steps often tie, overlap and meet the edge of a window.
+type Item = cap | mug | pin | scarf
+type Zone = north | south
+type Receipt = Int where 0 <= it < 16
+type Few = Int where 1 <= it <= 3
+type Seconds = Int where -4 <= it <= 4
+type Slot = Int where 0 <= it < 5
+
+type Step =
+  | sell(Receipt, Zone, Item, Few, offset: Seconds)
+  | void(Receipt)
+  | move_clock(Seconds)
+  | toggle_subscription(Slot)
+
+const questions: List<Question> = [
+  Question { zone: "north", window: 5, first: 1, last: 2 },
+  Question { zone: "north", window: 5, first: 2, last: 4 },
+  Question { zone: "south", window: 1, first: 1, last: 1 },
+  Question { zone: "*", window: 3, first: 1, last: 100 },
+  Question { zone: "*", window: 9, first: 3, last: 3 },
+]
+
+fn scope_of(slot: Slot) -> Scope {
+  Question { zone, window, .. } = questions[slot]
+  area: Area = if zone == "*" { :stadium } else { :zone(zone) }
+  Scope { area, window }
+}
+
+fn subscriber_of(slot: Slot) -> Subscriber { Subscriber { client: ClientId(slot), name: "top" } }
+
+type Trial {
+  broker: Broker = Broker.new(kickoff),
+  runners: Map<Slot, Runner> = Map(),
+  sales: List<PlainSale> = [],  // the ones that haven't been voided
+  used_receipts: Set<Receipt> = Set(),
+}
+
+// Returns the clients that the step woke.
+fn Trial.take_step(edit self, step: Step) -> Set<ClientId> {
+  match step {
+    :sell(number, zone, item, quantity, offset) => {
+      time = @broker.now + offset
+      is_new = @used_receipts.add(number)
+      if is_new {
+        @sales.push(PlainSale {
+          receipt: "{number}",
+          zone: zone.name,
+          item: item.name,
+          quantity,
+          time,
+        })
+      }
+
+      @broker.sell(
+        receipt(number),
+        Sale { zone: zone.name, item: item.name, quantity },
+        time,
+      ) catch e {
+        expect e == :conflict and not is_new
+        Set()
+      }
+    }
+    :void(number) => {
+      @sales.retain(sale => sale.receipt != "{number}")
+      @broker.void(receipt(number)) catch e {
+        expect e == :unknown_sale and not @used_receipts.has(number)
+        Set()
+      }
+    }
+    :move_clock(seconds) => @broker.set_time(@broker.now + seconds)
+    :toggle_subscription(slot) => {
+      if @runners.swap_remove(slot) is not none {
+        @broker.unsubscribe(scope_of(slot), subscriber_of(slot))
+        return Set()
+      }
+
+      places = Places { first: questions[slot].first, last: questions[slot].last }
+      @broker.subscribe(scope_of(slot), subscriber_of(slot), places)
+      @runners[slot] = Runner.new()
+      Set.of([ClientId(slot)])
+    }
+  }
+}
+
+test "after every step, each runner's notices add up to a fresh count" (steps: List<Step>) {
+  var trial = Trial {}
+  everyone = List.filled_by(questions.size, slot => Step.toggle_subscription(slot))
+  for step in everyone + steps {
+    woken = trial.take_step(step)
+    for slot, edit follower in trial.runners {
+      if woken.has(ClientId(slot)) {
+        changes = trial.broker.take_notice(scope_of(slot), subscriber_of(slot))
+          else panic("the subscription is gone")
+        expect step is :toggle_subscription(_) or not changes.is_empty()
+        if not changes.is_empty() { follower.hear(protocol.notice_line("top", changes)) }
+      }
+
+      expect follower.ranking() == model.fresh_count(trial.sales, questions[slot], trial.broker.now)
+    }
+  }
 }

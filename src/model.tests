@@ -1,0 +1,54 @@
+// A slow and plain version of SPEC.md for tests to compare with. It shares no code with the broker.
+
+pub data PlainSale { receipt: Text, zone: Text, item: Text, quantity: Int, time: Int }
+pub data Question { zone: Text, window: Int, first: Int, last: Int }
+
+// Returns the items in the question's places, each as "place item".
+pub fn fresh_count(sales: [PlainSale], question: Question, now: Int) -> List<Text> {
+  var units = Map<Text, Int>()
+  for sale in sales {
+    age = now - sale.time
+    if 0 <= age < question.window and (question.zone == "*" or question.zone == sale.zone) {
+      units.get_or_insert(sale.item, 0) += sale.quantity
+    }
+  }
+
+  var places = List<Text>()
+  for index, (_, item) in units.map((item, total) => (-total, item)).sorted() {
+    if question.first <= index + 1 <= question.last { places.push("{index + 1} {item}") }
+  }
+
+  places
+}
+
+// Knows only what one subscription's notices have told it.
+pub type Runner { places: Map<Text, Int> = Map(), pub readonly notice_count: Int = 0 }
+
+pub fn Runner.new() -> Runner { Runner {} }
+
+pub fn Runner.ranking(self) -> List<Text> {
+  @places.map((item, place) => (place, item)).sorted().map(((place, item)) => "{place} {item}")
+}
+
+// Applies one notice, each of whose changes has to make sense.
+pub fn Runner.hear(edit self, line: Str) {
+  before = @ranking()
+  words = line.words().list()
+  expect words[0] == "NOTICE"
+  for word in words[2..] {
+    match word.split(':').list() {
+      ["arrive", item, to] => expect @places.put(item, number(to)) is none
+      ["depart", item, from] => expect @places.swap_remove(item) == number(from)
+      ["move", item, from, to] => {
+        expect from != to
+        expect @places.put(item, number(to)) == number(from)
+      }
+      else => panic("{word} isn't a change")
+    }
+  }
+
+  expect @ranking() != before
+  @notice_count += 1
+}
+
+fn number(text: Str) -> Int { text.to_int() else panic("{text} isn't a number") }
