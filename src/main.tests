@@ -1,6 +1,9 @@
 // These tests run the real main on a simulated network and clock.
 import tasks
-import server/scenarios { checkpoint, send_sigterm, wait, write_bytes, write_bytes_until }
+import server/scenarios {
+  checkpoint, close, kill, move_clock, send_sigterm, start, wait, write_bytes, write_bytes_until,
+}
+import ./model { PlainSale, Question, Runner }
 
 with scenarios
 
@@ -17,6 +20,16 @@ fn receive(connection: Str) -> Text { send(connection, "") }
 
 fn broker_time() -> Int {
   send("clock", "TIME\n").trim().trim_prefix("OK ").to_int() else panic("TIME gave no time")
+}
+
+// Returns the ranking that a subscription's notices add up to.
+fn ranking_from(received: Str) -> List<Text> {
+  var runner = Runner.new()
+  for line in received.lines() {
+    if line != "OK" { runner.hear(line) }
+  }
+
+  runner.ranking()
 }
 
 // ## Stands
@@ -116,7 +129,97 @@ test "a runner that only listens stays connected, but a silent stand doesn't" {
   })
 }
 
+test "whatever the order of stands and runners, each runner ends up with the same ranking" {
+  with_server(() => {
+    scripts = [
+      "SUB top north 600 1-2\n",
+      "SUB top north 600 1-2\nUNSUB top\n",
+      "SALE s1 1 north cap 5\nSALE s1 2 north pin 2\nVOID s1 1\n",
+      "SALE s2 1 north mug 2\nSALE s2 2 north cap 1\n",
+      "SALE s2 1 north mug 2\nSUB top north 600 1-2\n",
+    ]
+    heard = simulate(only: [], () => tasks.map_index(5, i => send("client-{i}", scripts[i])))
+    for i in [0, 4] {
+      expect ranking_from(heard[i] + receive("client-{i}")) == ["1 mug", "2 pin"]
+    }
+  })
+}
+
+test "a runner that stops reading holds up nobody, and catches up when it reads again" {
+  with_server(() => {
+    _ = send("slow", "SUB top north 600 1-100\n")
+    var heard = send("quick", "SUB top north 600 1-1\n"), sales = List<PlainSale>()
+    now = broker_time()
+
+    // Each sale moves every item, so the slow runner's socket soon fills.
+    for n in 1..=80 {
+      item = "{n}".pad_start(60, 'x')
+      expect send("stand", "SALE s1 {n} north {item} {n}\n") == "OK\n"
+      sales.push(PlainSale { receipt: "{n}", zone: "north", item, quantity: n, time: now })
+    }
+
+    heard += receive("quick")
+    expect heard.count("NOTICE") == 80
+
+    backlog = receive("slow")
+    expect backlog.count("NOTICE") < 80
+    question = Question { zone: "north", window: 600, first: 1, last: 100 }
+    expect ranking_from(backlog) == model.fresh_count(sales, question, now)
+  })
+}
+
+test "rankings follow the clock when it's set forward or back" {
+  with_server(() => {
+    _ = send("ann", "SUB top north 600 1-5\nSALE s1 1 north cap 1\n")
+    move_clock(1h)
+    wait(1s)
+    expect receive("ann") == "NOTICE top depart:cap:1\n"
+
+    move_clock(-1h)
+    wait(1s)
+    expect receive("ann") == "NOTICE top arrive:cap:1\n"
+  })
+}
+
+test "stands can refill a restarted broker by sending everything again" {
+  with_server(() => {
+    now = broker_time()
+    log = "SALE s1 1 north cap 9 {now - 99}\nSALE s1 2 north mug 1 {now}\n"
+      + "SALE s1 3 north pin 5 {now}\nVOID s1 3\n"
+    _ = send("stand", log)
+    kill()
+    start([])
+
+    expect send("stand again", log + log) == "OK\n".repeat(8)
+    expect send("ann", "SUB top north 60 1-5\n") == "OK\nNOTICE top arrive:mug:1\n"
+  })
+}
+
 // ## Connections
+
+test "subscriptions and rankings have quotas, and a client that leaves gives its share back" {
+  with_server(() => {
+    for client in 0..8 {
+      lines = List.filled_by(32, n => "SUB n{n} zone-{client} {n + 1} 1-5\n")
+      expect send("client-{client}", lines.join("")) == "OK\n".repeat(32)
+    }
+
+    expect send("client-0", "SUB more zone-0 1 1-5\n") == "ERR too_many_subscriptions\n"
+    expect send("ann", "SUB top north 60 1-5\n") == "ERR too_many_rankings\n"
+    close("client-0")
+    wait(1s)
+    expect send("ann", "SUB top north 60 1-5\n") == "OK\n"
+  })
+}
+
+test "a sale that's cut off by a dropped connection isn't counted" {
+  with_server(() => {
+    _ = send("stand", "SALE s1 1 north cap 1")
+    close("stand")
+    wait(1s)
+    expect send("stand", "SALE s1 1 north cap 12\n") == "OK\n"
+  })
+}
 
 test "bad arguments are refused, and anything that isn't a command closes the connection" {
   with_server(() => {
