@@ -1,0 +1,123 @@
+#!/usr/bin/env python3
+"""Fills the built broker to its quotas, and checks every runner against a fresh count."""
+import collections
+import contextlib
+import os
+import random
+import socket
+import subprocess
+import time
+
+SALES, ITEMS, RANKINGS, RUNNERS = 1_000_000, 10_000, 256, 500
+ZONES = ["north", "south", "east", "west"]
+PORT = int(os.environ["PORT"])
+
+rng = random.Random(1)
+sales = {}  # (zone, item, quantity, time) by receipt, for those that haven't been voided
+
+
+def long_name(number):
+    return str(number).rjust(64, "x")
+
+
+class Client:
+    def __init__(self):
+        self.socket = socket.create_connection(("127.0.0.1", PORT), timeout=60)
+        self.lines = self.socket.makefile("r")
+        self.places = collections.defaultdict(dict)  # by subscription, and then by item
+
+    def ask(self, *commands):
+        self.socket.sendall("".join(f"{command}\n" for command in commands).encode())
+        return [self.next_reply() for _ in commands]
+
+    def tell(self, commands):
+        for start in range(0, len(commands), 1000):
+            assert set(self.ask(*commands[start:start + 1000])) == {"OK"}
+
+    def next_reply(self):
+        while (line := self.lines.readline()).startswith("NOTICE"):
+            self.apply(line)
+        return line.strip()
+
+    def apply(self, notice):
+        _, subscription, *changes = notice.split()
+        places = self.places[subscription]
+        before = dict(places)
+        for change in changes:
+            kind, item, *numbers = change.split(":")
+            assert places.pop(item, None) == (None if kind == "arrive" else int(numbers[0]))
+            if kind != "depart":
+                places[item] = int(numbers[-1])
+        assert places != before
+
+    def time(self):
+        return int(self.ask("TIME")[0].split()[1])
+
+
+def sale(receipt, item, when):
+    zone, quantity = rng.choice(ZONES), rng.randint(1, 1_000_000)
+    sales[receipt] = (zone, long_name(item), quantity, when)
+    return f"SALE {long_name(0)} {long_name(receipt)} {zone} {long_name(item)} {quantity} {when}"
+
+
+def fresh_count(since):
+    units = collections.Counter()
+    for _, item, quantity, when in sales.values():
+        if when >= since:
+            units[item] += quantity
+    best = sorted(units, key=lambda item: (-units[item], item))[:100]
+    return {item: place for place, item in enumerate(best, 1)}
+
+
+@contextlib.contextmanager
+def timed(job):
+    start = time.monotonic()
+    yield
+    print(f"{job}: {time.monotonic() - start:.2f} s", flush=True)
+
+
+def main():
+    stand = Client()
+    now = stand.time()
+
+    # These are an hour or two old, so none of them reaches the edge of a window during the test.
+    lines = [sale(n, n % ITEMS, now - rng.randint(3600, 7200)) for n in range(SALES - 1000)]
+    with timed("a million sales"):
+        stand.tell(lines)
+    assert stand.ask("SALE s r north one-item-too-many 1") == ["ERR too_many_items"]
+
+    runners = [Client() for _ in range(RUNNERS)]
+    with timed("two rankings of them all, for 250 runners"):
+        for n, runner in enumerate(runners[:250]):
+            runner.tell([f"SUB top * {21_600 - n % 2} 1-100"])
+    for n, runner in enumerate(runners[250:]):
+        runner.tell([f"SUB top * {1000 + n} 1-100"])
+    stand.tell([f"SUB soon{n} * {n} 1-100" for n in range(1, RANKINGS - 252 + 1)])
+    assert stand.ask("SUB more * 999 1-5") == ["ERR too_many_rankings"]
+
+    with timed("a thousand sales and voids that reach every ranking"):
+        receipts = range(SALES - 1000, SALES)
+        stand.tell([sale(n, rng.randrange(200), stand.time()) for n in receipts])
+        stand.tell([f"VOID {long_name(0)} {long_name(n)}" for n in receipts[::2]])
+    for n in receipts[::2]:
+        del sales[n]
+    assert stand.ask(f"SALE s r north {long_name(0)} 1") == ["ERR too_many_sales"]
+
+    everything, recent = fresh_count(since=0), fresh_count(since=now)
+    for n, runner in enumerate(runners):
+        runner.time()
+        assert runner.places["top"] == (everything if n < 250 else recent)
+
+    # With no more commands, the real clock has to empty the shortest windows.
+    while any(stand.places.values()):
+        stand.apply(stand.lines.readline())
+
+
+server = subprocess.Popen([os.environ["PROGRAM"], "--listen", f"127.0.0.1:{PORT}"], stdout=subprocess.PIPE)
+try:
+    assert server.stdout.readline().startswith(b"listening")
+    main()
+    server.terminate()
+    assert server.wait(20) == 0
+finally:
+    server.kill()
