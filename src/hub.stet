@@ -38,7 +38,8 @@ fn wake(clients: Set<ClientId>) {
 
 fn this_second() -> Second { Clock.now().seconds() }
 
-// Moves the windows as each second begins, even if nothing is sold.
+// Moves the windows as each second begins, even if nothing is sold. Commands leave this to the
+// background, since a jump of the clock can take more work than a connection is allowed.
 pub fn follow_the_clock() {
   loop {
     now = Clock.now()
@@ -49,10 +50,7 @@ pub fn follow_the_clock() {
 
 pub fn LiveBroker.catch_up(edit self) { wake(@broker.set_time(this_second())) }
 
-pub fn LiveBroker.now(edit self) -> Second {
-  @catch_up()
-  @broker.now
-}
+pub fn LiveBroker.now(self) -> Second { @broker.now }
 
 pub fn LiveBroker.new_client(edit self) -> ClientId {
   @client_count += 1
@@ -60,18 +58,13 @@ pub fn LiveBroker.new_client(edit self) -> ClientId {
 }
 
 pub fn LiveBroker.sell(edit self, id: SaleId, sale: Sale, time: Second?) fails Refusal {
-  @catch_up()
   wake(@broker.sell(id, sale, time))
 }
 
-pub fn LiveBroker.void(edit self, id: SaleId) fails Refusal {
-  @catch_up()
-  wake(@broker.void(id))
-}
+pub fn LiveBroker.void(edit self, id: SaleId) fails Refusal { wake(@broker.void(id)) }
 
 pub fn LiveBroker.subscribe(edit self, scope: Scope, subscriber: Subscriber, places: Places)
     fails Refusal {
-  @catch_up()
   @broker.subscribe(scope, subscriber, places)
 }
 
