@@ -1,11 +1,12 @@
 // The broker's state and its rules. Nothing here waits or reads the clock. A method that can change
 // a ranking returns the clients to wake.
 import ./board { Board, ClientId, Subscriber }
-import ./ledger { Ledger, Record }
+import ./ledger { Ledger, Record, units_in }
 import ./notices { Change, Places }
 import ./quotas { Quotas }
 import ./sales { Refusal, Sale, SaleId, Second }
-import ./scopes { Scope, max_window }
+import ./scopes { Area, Period, Scope, max_window }
+import ./tally { max_units }
 
 const max_seconds_ahead = 60  // how far a stand's clock may be ahead of the broker's
 
@@ -47,7 +48,7 @@ pub fn Broker.sell(edit self, id: SaleId, sale: Sale, stand_time: Second?) -> Se
 
   record = Record { id, sale, time }
   @ledger.add(record)
-  add_to_boards(edit @boards, @now, record, sale.quantity)
+  add_to_boards(edit @boards, @now, record, 1)
 }
 
 pub fn Broker.void(edit self, id: SaleId) -> Set<ClientId> {
@@ -56,24 +57,50 @@ pub fn Broker.void(edit self, id: SaleId) -> Set<ClientId> {
   record = copy (@ledger.find(id) else fail Refusal.unknown_sale)
   if record.is_voided { return Set() }
   @ledger.void(record)
-  add_to_boards(edit @boards, @now, record, -record.sale.quantity)
+  add_to_boards(edit @boards, @now, record, -1)
 }
 
-// Changes the total of a record's item, on each board whose scope has that record in it now.
+type Sign = Int where it == 1 or it == -1
+
+// Adds a record's units to each board whose scope has that record in it now, or takes them away.
 fn add_to_boards(
   edit boards: Map<Scope, Board>,
   now: Second,
   record: Record,
-  change: Int,
+  sign: Sign,
 ) -> Set<ClientId> {
+  proved require not record.is_voided
+  proved require every scope, board in boards {
+    0 <= total_after(board, scope, now, record, sign, record.sale.item) <= max_units
+  }
+
+  claim every scope: Scope { boards.has(scope) == (old boards).has(scope) }
+  claim every scope, board in boards {
+    every item: Text {
+      board.tally.units_of(item) == total_after((old boards)[scope], scope, now, record, sign, item)
+    }
+  }
+
   var to_wake = Set<ClientId>()
   for scope, edit board in boards {
     if scope.area.has(record.sale.zone) and scope.period_at(now).has(record.time) {
-      board.add(record.sale.item, change, edit to_wake)
+      board.add(record.sale.item, sign * record.sale.quantity, edit to_wake)
     }
   }
 
   to_wake
+}
+
+spec fn total_after(
+  board: Board,
+  scope: Scope,
+  now: Second,
+  record: Record,
+  sign: Sign,
+  item: Text,
+) -> Int {
+  units = units_in(record, scope.area, scope.period_at(now), item)
+  board.tally.units_of(item) + if sign == 1 { units } else { -units }
 }
 
 // ## Time
@@ -83,19 +110,32 @@ fn oldest_kept(now: Second) -> Int { now - max_window + 1 }
 
 // Moves every window, by any amount. If the clock has been set back, they move back too.
 pub fn Broker.set_time(edit self, now: Second) -> Set<ClientId> {
-  var to_wake = Set<ClientId>()
-  if now == @now { return to_wake }
-
-  for scope, edit board in @boards {
-    before = scope.period_at(@now)
-    after = scope.period_at(now)
-    entered = @ledger.totals(scope.area, after.outside(before))
-    left = @ledger.totals(scope.area, before.outside(after))
-    board.roll(entered, left, edit to_wake)
-  }
-
+  to_wake = roll_boards(edit @boards, @ledger, @now, now)
   @now = now
   @ledger.forget_before(oldest_kept(now))
+  to_wake
+}
+
+fn roll_boards(
+  edit boards: Map<Scope, Board>,
+  sales: Ledger,
+  from: Second,
+  to: Second,
+) -> Set<ClientId> {
+  proved require every scope, board in boards { is_fresh(board, scope, sales, from) }
+  claim every scope, board in boards { is_fresh(board, scope, sales, to) }
+
+  var to_wake = Set<ClientId>()
+  for scope, edit board in boards {
+    before = scope.period_at(from)
+    after = scope.period_at(to)
+    entered = sales.totals(scope.area, after.outside(before))
+    left = sales.totals(scope.area, before.outside(after))
+    proof sales.sold_rolls(scope.area, before, after)
+    board.roll(entered, left, edit to_wake)
+    prove is_fresh(board, scope, sales, to)
+  }
+
   to_wake
 }
 

@@ -28,3 +28,12 @@ proof fn only_the_range_counts(
   prove every item: Text { units_among(earlier, area, period, item) == 0 }
   prove every item: Text { units_among(later, area, period, item) == 0 }
 }
+
+// When a period moves, its count gains the seconds that enter it and loses those that leave.
+pub proof fn Ledger.sold_rolls(self, area: Area, before: Period, after: Period) {
+  require before.end - before.start == after.end - after.start
+  claim every item: Text {
+    @sold(area, after, item) + @sold(area, before.outside(after), item)
+      == @sold(area, before, item) + @sold(area, after.outside(before), item)
+  }
+}
