@@ -55,9 +55,9 @@ pub fn Board.take_notice(edit self, subscriber: Subscriber) -> List<Change>? {
 // ## Totals
 // These add to `to_wake` each client that's left with a notice to take.
 
-// Whether `to_wake` has every client that has a notice in `after` and had none in `before`.
+// Whether the subscribers are as they were, and `to_wake` has each that has come to have a notice.
 pub spec fn wakes_enough(before: Board, after: Board, to_wake: Set<ClientId>) -> Bool {
-  every subscriber: Subscriber {
+  identical(after.views, before.views) and every subscriber: Subscriber {
     if after.has_notice(subscriber) and not before.has_notice(subscriber) {
       to_wake.has(subscriber.client)
     }

@@ -1,12 +1,12 @@
 // The broker's state and its rules. Nothing here waits or reads the clock. A method that can change
 // a ranking returns the clients to wake.
-import ./board { Board, ClientId, Subscriber }
+import ./board { Board, ClientId, Subscriber, wakes_enough }
 import ./ledger { Ledger, Record, units_in }
-import ./notices { Change, Places }
+import ./notices { Change, Places, View, applied, max_place }
 import ./quotas { Quotas }
 import ./sales { Refusal, Sale, SaleId, Second }
 import ./scopes { Area, Period, Scope, max_window }
-import ./tally { max_units }
+import ./tally { is_top, max_units }
 
 const max_seconds_ahead = 60  // how far a stand's clock may be ahead of the broker's
 
@@ -25,6 +25,31 @@ spec fn is_fresh(board: Board, scope: Scope, sales: Ledger, now: Second) -> Bool
   }
 }
 
+// What a subscriber has been told so far.
+spec fn Broker.view(self, scope: Scope, subscriber: Subscriber) -> View? {
+  (try @boards.get(scope)).views.get(subscriber)
+}
+
+// **Waking.** No subscription is lost, and whoever comes to have a notice is woken.
+spec fn misses_nobody(
+  before: Map<Scope, Board>,
+  after: Map<Scope, Board>,
+  to_wake: Set<ClientId>,
+) -> Bool {
+  (every scope: Scope { after.has(scope) == before.has(scope) })
+    and every scope, board in after { wakes_enough(before[scope], board, to_wake) }
+}
+
+// **Independence.** Nobody else's subscription is touched.
+spec fn leaves_others(before: Broker, after: Broker, scope: Scope, subscriber: Subscriber) -> Bool {
+  identical(after.ledger, before.ledger)
+    and after.now == before.now
+    and every other_scope: Scope, other: Subscriber {
+      (other_scope == scope and other == subscriber)
+        or after.view(other_scope, other) == before.view(other_scope, other)
+    }
+}
+
 pub fn Broker.new(now: Second, quotas: Quotas = Quotas {}) -> Broker { Broker { now, quotas } }
 
 // ## Stands
@@ -32,8 +57,31 @@ pub fn Broker.new(now: Second, quotas: Quotas = Quotas {}) -> Broker { Broker { 
 // Counts a sale, unless it's a repeat of one that the broker already has. If its stand gives no
 // time, it happened now.
 pub fn Broker.sell(edit self, id: SaleId, sale: Sale, stand_time: Second?) -> Set<ClientId> {
-  // A receipt that's sent again changes nothing.
-  claim if (old self).ledger.find(id) is not none { identical(self, old self) }
+  spec is_new = (old @ledger).find(id) is none
+  spec added = Record { id, sale, time: stand_time else old @now }
+
+  // A new sale is only refused for its time or for lack of room.
+  claim if is_new {
+    succeeds
+      == (-max_seconds_ahead <= @now - added.time < max_window
+        and (old @ledger).lack_of_room(sale.item, @quotas) is none)
+  }
+
+  // **Once only.** A new sale adds its units and is remembered. Anything else changes nothing.
+  claim if succeeds and is_new {
+    @ledger.find(id) == added and every area: Area, period: Period, item: Text {
+      @ledger.sold(area, period, item)
+        == (old @ledger).sold(area, period, item) + units_in(added, area, period, item)
+    }
+  }
+
+  claim if fails or not is_new { identical(self, old self) }
+  claim every other: SaleId {
+    other == id or @ledger.find(other) == (old @ledger).find(other)
+  }
+
+  claim @now == old @now
+  claim if succeeds { misses_nobody(old @boards, @boards, result) }
 
   if @ledger.find(id) is some(earlier) {
     is_same_time = stand_time is none or stand_time == earlier.time
@@ -52,7 +100,32 @@ pub fn Broker.sell(edit self, id: SaleId, sale: Sale, stand_time: Second?) -> Se
 }
 
 pub fn Broker.void(edit self, id: SaleId) -> Set<ClientId> {
-  claim fails == ((old self).ledger.find(id) is none)
+  claim fails == ((old @ledger).find(id) is none)
+  claim if fails { identical(self, old self) }
+
+  // **Voids.** A void takes away just what its sale added, which is nothing the second time.
+  claim if (old @ledger).find(id) is some(sold) {
+    @ledger.find(id) == Record { ..sold, is_voided: true }
+      and every area: Area, period: Period, item: Text {
+        @ledger.sold(area, period, item)
+          == (old @ledger).sold(area, period, item) - units_in(sold, area, period, item)
+      }
+  }
+
+  // It never hides demand in a period when the sale didn't happen.
+  claim if (old @ledger).find(id) is some(sold) {
+    every area: Area, period: Period, item: Text {
+      period.start <= sold.time < period.end
+        or @ledger.sold(area, period, item) == (old @ledger).sold(area, period, item)
+    }
+  }
+
+  claim every other: SaleId {
+    other == id or @ledger.find(other) == (old @ledger).find(other)
+  }
+
+  claim @now == old @now
+  claim if succeeds { misses_nobody(old @boards, @boards, result) }
 
   record = copy (@ledger.find(id) else fail Refusal.unknown_sale)
   if record.is_voided { return Set() }
@@ -74,7 +147,7 @@ fn add_to_boards(
     0 <= total_after(board, scope, now, record, sign, record.sale.item) <= max_units
   }
 
-  claim every scope: Scope { boards.has(scope) == (old boards).has(scope) }
+  claim misses_nobody(old boards, boards, result)
   claim every scope, board in boards {
     every item: Text {
       board.tally.units_of(item) == total_after((old boards)[scope], scope, now, record, sign, item)
@@ -110,6 +183,20 @@ fn oldest_kept(now: Second) -> Int { now - max_window + 1 }
 
 // Moves every window, by any amount. If the clock has been set back, they move back too.
 pub fn Broker.set_time(edit self, now: Second) -> Set<ClientId> {
+  claim @now == now and misses_nobody(old @boards, @boards, result)
+
+  // No sale is forgotten while a window could still count it.
+  claim every id: SaleId {
+    if (old @ledger).find(id) is some(record) and now - record.time < max_window {
+      @ledger.find(id) == record
+    }
+  }
+
+  claim every scope: Scope, item: Text {
+    @ledger.sold(scope.area, scope.period_at(now), item)
+      == (old @ledger).sold(scope.area, scope.period_at(now), item)
+  }
+
   to_wake = roll_boards(edit @boards, @ledger, @now, now)
   @now = now
   @ledger.forget_before(oldest_kept(now))
@@ -124,6 +211,7 @@ fn roll_boards(
 ) -> Set<ClientId> {
   proved require every scope, board in boards { is_fresh(board, scope, sales, from) }
   claim every scope, board in boards { is_fresh(board, scope, sales, to) }
+  claim misses_nobody(old boards, boards, result)
 
   var to_wake = Set<ClientId>()
   for scope, edit board in boards {
@@ -142,6 +230,13 @@ fn roll_boards(
 // ## Runners
 
 pub fn Broker.subscribe(edit self, scope: Scope, subscriber: Subscriber, places: Places) {
+  claim fails == (not (old @boards).has(scope) and (old @boards).size >= @quotas.rankings)
+  claim if succeeds {
+    @view(scope, subscriber) is some(view) and view.places == places and view.items.is_empty()
+  }
+
+  claim leaves_others(old self, self, scope, subscriber)
+
   if not @boards.has(scope) {
     if @boards.size >= @quotas.rankings { fail Refusal.too_many_rankings }
     @boards[scope] = Board.new(@ledger.totals(scope.area, scope.period_at(@now)))
@@ -152,6 +247,8 @@ pub fn Broker.subscribe(edit self, scope: Scope, subscriber: Subscriber, places:
 
 // It's safe to repeat this.
 pub fn Broker.unsubscribe(edit self, scope: Scope, subscriber: Subscriber) {
+  claim @view(scope, subscriber) is none and leaves_others(old self, self, scope, subscriber)
+
   edit board = @boards.get(scope) else return
   board.unsubscribe(subscriber)
   if board.views.is_empty() { @boards.swap_remove(scope) }
@@ -163,6 +260,22 @@ pub fn Broker.has_notice(self, scope: Scope, subscriber: Subscriber) -> Bool {
 
 // Returns the changes since the subscriber's last notice, or none if it isn't subscribed.
 pub fn Broker.take_notice(edit self, scope: Scope, subscriber: Subscriber) -> List<Change>? {
+  claim (result is none) == ((old self).view(scope, subscriber) is none)
+  claim leaves_others(old self, self, scope, subscriber)
+
+  // **Notices.** Applying the changes gives the subscriber's places in a freshly counted ranking.
+  claim if result is some(changes) and (old self).view(scope, subscriber) is some(before) {
+    ranking = @boards[scope].leaders
+    is_top(ranking, max_place, item => @ledger.sold(scope.area, scope.period_at(@now), item))
+      and @view(scope, subscriber) is some(after)
+      and after.places == before.places
+      and after.items == before.places.within(ranking)
+      and changes.is_empty() == (after.items == before.items)
+      and every item: Text {
+        applied(changes, item, before.place_of(item)) == after.place_of(item)
+      }
+  }
+
   edit board = @boards.get(scope) else return none
   board.take_notice(subscriber)
 }

@@ -15,6 +15,9 @@ pub type Change =
 
 // Returns the items in these places. It's short of some if few items have sold.
 pub fn Places.within(self, ranking: [Text]) -> [Text] {
+  claim every index in 0..=@last - @first { result.get(index) == ranking.get(@first - 1 + index) }
+  claim result.size <= @last - @first + 1
+
   ranking[min(@first - 1, ranking.size)..min(@last, ranking.size)]
 }
 
