@@ -2,8 +2,7 @@
 // clients that have notices.
 //
 // It's edited in place, since a draft would have to copy its sorted maps. A panic in one of these
-// methods would end the server, so their guards have to be proved.
-must only panic explicitly
+// methods would end the server, so main.stet has the guards of every module proved.
 
 import tasks
 import ./board { ClientId, Subscriber }

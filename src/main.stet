@@ -2,6 +2,8 @@
 //
 // A broker that takes a stadium's sales, and tells each stock runner when its places in a ranking
 // change. README.md describes the protocol.
+must only panic explicitly
+
 import cli
 import net
 import tasks
