@@ -156,8 +156,14 @@ fn add_to_boards(
 
   var to_wake = Set<ClientId>()
   for scope, edit board in boards {
+    spec before = board
     if scope.area.has(record.sale.zone) and scope.period_at(now).has(record.time) {
       board.add(record.sale.item, sign * record.sale.quantity, edit to_wake)
+    }
+
+    // Without this step, the proof takes a long search.
+    prove every item: Text {
+      board.tally.units_of(item) == total_after(before, scope, now, record, sign, item)
     }
   }
 

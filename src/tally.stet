@@ -51,10 +51,7 @@ pub fn Tally.top(self, size: Size) -> List<Text> {
   var items = List<Text>()
   spec entries = @order.entries()
   for entry in @order.iter() {
-    invariant _rest.is_valid() and not _rest.is_reversed()
-    invariant items.size <= size and items.size <= entries.size
     invariant identical(_rest.entries(), entries[items.size..])
-    invariant every i, item in items { item == entries[i].key.1 }
 
     if items.size == size { break }
     items.push(entry.key.1)

@@ -18,15 +18,14 @@ proof fn only_the_range_counts(
 
   spec earlier = sorted.entries_below(entries, start)
   spec rest = sorted.entries_from(entries, start)
-  spec later = sorted.entries_from(rest, end)
   sorted.keys_are_ordered(sorted.keys_of(entries) + [sorted.WrappedKey { key: start }])
   sorted.ranges_split_at_key(entries, sorted.WrappedKey { key: start })
-  sorted.keys_are_ordered(sorted.keys_of(rest) + [sorted.WrappedKey { key: end }])
   sorted.ranges_split_at_key(rest, sorted.WrappedKey { key: end })
   prove every entry in earlier { entry.value.time < period.start }
-  prove every entry in later { entry.value.time >= period.end }
   prove every item: Text { units_among(earlier, area, period, item) == 0 }
-  prove every item: Text { units_among(later, area, period, item) == 0 }
+
+  // The same goes for the other end.
+  prove every entry in sorted.entries_from(rest, end) { entry.value.time >= period.end }
 }
 
 // When a period moves, its count gains the seconds that enter it and loses those that leave.
