@@ -16,3 +16,17 @@
 4. I hear whenever my places change, by a sale or by the passing of time, and never otherwise.
 5. A sale or a void that's sent twice counts once.
 6. No other runner, however slow and whatever it subscribes to or drops, changes what I hear.
+
+## Other rules
+- A void that arrives before its sale is refused, and isn't remembered.
+- A repeat of a sale may leave out its time. If it gives one, it has to be the sale's.
+- Voided sales count toward the quotas until they're forgotten.
+- When memory is short, every `SALE` and `SUB` is refused, even a repeat. Voids still work.
+- Rankings follow the machine's clock, even when it's set back. Forgotten sales don't come back.
+- Commands and names are case-sensitive, and a line has at most 512 bytes.
+- In a notice, departures come first, and then arrivals and moves from the top down. An item that's
+  pushed down a place has moved.
+- A connection is closed after an hour of silence if it has no subscriptions, after 30 seconds in
+  the middle of a line, or after a minute of not reading what it's sent.
+- Where it can, the broker says why it's closing a connection, with `BYE` and then `idle`,
+  `line_too_long`, `full` or `shutting_down`.
