@@ -149,25 +149,38 @@ fn add_to_boards(
 
   claim misses_nobody(old boards, boards, result)
   claim every scope, board in boards {
-    every item: Text {
-      board.tally.units_of(item) == total_after((old boards)[scope], scope, now, record, sign, item)
-    }
+    has_moved((old boards)[scope], board, scope, now, record, sign)
   }
 
   var to_wake = Set<ClientId>()
   for scope, edit board in boards {
+    invariant every each_scope, each_board in boards {
+      _rest.has(each_scope)
+        or has_moved((old boards)[each_scope], each_board, each_scope, now, record, sign)
+    }
+
     spec before = board
     if scope.area.has(record.sale.zone) and scope.period_at(now).has(record.time) {
       board.add(record.sale.item, sign * record.sale.quantity, edit to_wake)
     }
 
-    // Without this step, the proof takes a long search.
-    prove every item: Text {
-      board.tally.units_of(item) == total_after(before, scope, now, record, sign, item)
-    }
+    prove has_moved(before, board, scope, now, record, sign)
   }
 
   to_wake
+}
+
+spec fn has_moved(
+  before: Board,
+  after: Board,
+  scope: Scope,
+  now: Second,
+  record: Record,
+  sign: Sign,
+) -> Bool {
+  every item: Text {
+    after.tally.units_of(item) == total_after(before, scope, now, record, sign, item)
+  }
 }
 
 spec fn total_after(
