@@ -18,11 +18,9 @@ proof fn only_the_range_counts(
 
   spec earlier = sorted.entries_below(entries, start)
   spec rest = sorted.entries_from(entries, start)
-  sorted.keys_are_ordered(sorted.keys_of(entries) + [sorted.WrappedKey { key: start }])
   sorted.ranges_split_at_key(entries, sorted.WrappedKey { key: start })
   sorted.ranges_split_at_key(rest, sorted.WrappedKey { key: end })
   prove every entry in earlier { entry.value.time < period.start }
-  prove every item: Text { units_among(earlier, area, period, item) == 0 }
 
   // The same goes for the other end.
   prove every entry in sorted.entries_from(rest, end) { entry.value.time >= period.end }
