@@ -67,6 +67,13 @@ pub fn Broker.sell(edit self, id: SaleId, sale: Sale, stand_time: Second?) -> Se
         and (old @ledger).lack_of_room(sale.item, @quotas) is none)
   }
 
+  // **Repeats.** A remembered receipt is accepted for the same sale, even if that was voided or the
+  // broker is full. With any other sale or time, it's a conflict.
+  claim if (old @ledger).find(id) is some(earlier) {
+    is_repeat = earlier.sale == sale and earlier.time == (stand_time else earlier.time)
+    if is_repeat { succeeds } else { fails :conflict }
+  }
+
   // **Once only.** A new sale adds its units and is remembered. Anything else changes nothing.
   claim if succeeds and is_new {
     @ledger.find(id) == added and every area: Area, period: Period, item: Text {
@@ -100,8 +107,10 @@ pub fn Broker.sell(edit self, id: SaleId, sale: Sale, stand_time: Second?) -> Se
 }
 
 pub fn Broker.void(edit self, id: SaleId) -> Set<ClientId> {
-  claim fails == ((old @ledger).find(id) is none)
-  claim if fails { identical(self, old self) }
+  claim if (old @ledger).find(id) is none { fails :unknown_sale } else { succeeds }
+  claim if fails or ((old @ledger).find(id) is some(sold) and sold.is_voided) {
+    identical(self, old self)
+  }
 
   // **Voids.** A void takes away just what its sale added, which is nothing the second time.
   claim if (old @ledger).find(id) is some(sold) {
@@ -204,10 +213,12 @@ fn oldest_kept(now: Second) -> Int { now - max_window + 1 }
 pub fn Broker.set_time(edit self, now: Second) -> Set<ClientId> {
   claim @now == now and misses_nobody(old @boards, @boards, result)
 
-  // No sale is forgotten while a window could still count it.
+  // No sale is forgotten while a window could still count it. After that, its receipt is free.
   claim every id: SaleId {
     if (old @ledger).find(id) is some(record) and now - record.time < max_window {
       @ledger.find(id) == record
+    } else {
+      @ledger.find(id) is none
     }
   }
 
