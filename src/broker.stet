@@ -19,6 +19,11 @@ pub type Broker {
   // **Totals.** The rolling totals always equal a fresh count.
   claim every scope, board in @boards { is_fresh(board, scope, @ledger, @now) }
 
+  // **Quotas.** It never holds more than they allow.
+  claim @ledger.size() <= @quotas.sales and @ledger.items().size() <= @quotas.items
+  claim @boards.size <= @quotas.rankings
+  claim every method { @quotas == old @quotas }
+
 spec fn is_fresh(board: Board, scope: Scope, sales: Ledger, now: Second) -> Bool {
   every item: Text {
     board.tally.units_of(item) == sales.sold(scope.area, scope.period_at(now), item)
@@ -60,11 +65,21 @@ pub fn Broker.sell(edit self, id: SaleId, sale: Sale, stand_time: Second?) -> Se
   spec is_new = (old @ledger).find(id) is none
   spec added = Record { id, sale, time: stand_time else old @now }
 
-  // A new sale is only refused for its time or for lack of room.
+  // A new sale is only refused for its time or because a quota is used up, and it's told which.
   claim if is_new {
-    succeeds
-      == (-max_seconds_ahead <= @now - added.time < max_window
-        and (old @ledger).lack_of_room(sale.item, @quotas) is none)
+    age = old @now - added.time
+    items = (old @ledger).items()
+    if age >= max_window {
+      fails :too_old
+    } else if age < -max_seconds_ahead {
+      fails :in_the_future
+    } else if (old @ledger).size() >= @quotas.sales {
+      fails :too_many_sales
+    } else if not items.has(sale.item) and items.size() >= @quotas.items {
+      fails :too_many_items
+    } else {
+      succeeds
+    }
   }
 
   // **Repeats.** A remembered receipt is accepted for the same sale, even if that was voided or the

@@ -23,6 +23,7 @@ pub type Ledger {
     (@records_by_item.get(item) else 0)
       == @by_time.entries().count(entry => entry.value.sale.item == item)
   }
+  claim every _, count in @records_by_item { count > 0 }
 
   // The two maps list the same sales, so no receipt is in the ledger twice.
   claim every id, time in @times {
@@ -86,6 +87,15 @@ pub fn Ledger.find(self, id: SaleId) -> read Record? {
   @by_time.get(position(id, try @times.get(id)))
 }
 
+// The items that its records name, including those of voided sales.
+pub spec fn Ledger.items(self) -> SpecSet<Text> {
+  claim every item: Text {
+    result.has(item) == any entry in @by_time.entries() { entry.value.sale.item == item }
+  }
+
+  SpecSet.of(@records_by_item.keys())
+}
+
 // Returns the reason why there's no room for another sale of this item, if there is one.
 pub fn Ledger.lack_of_room(self, item: Text, quotas: Quotas) -> Refusal? {
   claim if result is none { @size() < max_sales }
@@ -95,7 +105,11 @@ pub fn Ledger.lack_of_room(self, item: Text, quotas: Quotas) -> Refusal? {
   if is_new and @records_by_item.size >= quotas.items { :too_many_items } else { none }
 }
 
-pub fn Ledger.size(self) -> Int { @by_time.size }
+pub fn Ledger.size(self) -> Int {
+  claim result == @by_time.entries().size
+
+  @by_time.size
+}
 
 pub fn Ledger.add(edit self, record: Record) {
   proved require @find(record.id) is none and @size() < max_sales
@@ -134,7 +148,11 @@ pub fn Ledger.forget_before(edit self, time: Int) {
     }
   }
 
+  claim @size() <= (old self).size() and @items().size() <= (old self).items().size()
+
   while @by_time.first() is some(oldest) and oldest.value.time < time {
+    invariant @by_time.size <= (old @by_time).size
+    invariant @records_by_item.size <= (old @records_by_item).size
     invariant every id: SaleId {
       @find(id) == (old self).find(id)
         or (@find(id) is none and (old self).find(id) is some(record) and record.time < time)
