@@ -2,7 +2,7 @@
 // a ranking returns the clients to wake.
 import ./board { Board, ClientId, Subscriber, wakes_enough }
 import ./ledger { Ledger, Record, units_in }
-import ./notices { Change, Places, View, applied, max_place }
+import ./notices { Change, Places, View, applied, is_in_order, is_real, max_place }
 import ./quotas { Quotas }
 import ./sales { Refusal, Sale, SaleId, Second }
 import ./scopes { Area, Period, Scope, max_window }
@@ -320,6 +320,14 @@ pub fn Broker.take_notice(edit self, scope: Scope, subscriber: Subscriber) -> Li
         applied(changes, item, before.place_of(item)) == after.place_of(item)
       }
   }
+
+  // **Silence.** It names no item that kept its place, and gives no place that's wrong.
+  claim if result is some(changes) and (old self).view(scope, subscriber) is some(before) {
+    @view(scope, subscriber) is some(after)
+      and every change in changes { is_real(change, before, after) }
+  }
+
+  claim if result is some(changes) { is_in_order(changes) }
 
   edit board = @boards.get(scope) else return none
   board.take_notice(subscriber)

@@ -56,6 +56,22 @@ pub spec fn applied(changes: [Change], item: Text, place: Int?) -> Int? {
   applied(changes[..changes.size - 1], item, place)
 }
 
+// Departures come first, and then arrivals and moves. Each group goes from the top down.
+pub spec fn is_in_order(changes: [Change]) -> Bool {
+  every j in 0..changes.size {
+    every i in 0..j { comes_before(changes[i], changes[j]) }
+  }
+}
+
+spec fn comes_before(a: Change, b: Change) -> Bool {
+  match (a, b) {
+    (:departure(_, above), :departure(_, below)) => above < below
+    (:departure(_, _), _) => true
+    (_, :departure(_, _)) => false
+    else => (a.new_place() else 0) < (b.new_place() else 0)
+  }
+}
+
 // ## Views
 
 pub type View { pub readonly places: Places, pub readonly items: List<Text> = [] }
@@ -65,10 +81,16 @@ pub fn View.new(places: Places) -> View { View { places } }
 
 pub spec fn View.place_of(self, item: Text) -> Int? { @places.first + try @items.find(item) }
 
+// Whether a change gives its item's true places in the two views, and they differ.
+pub spec fn is_real(change: Change, before: View, after: View) -> Bool {
+  change.old_place() == before.place_of(change.item())
+    and change.new_place() == after.place_of(change.item())
+    and change.old_place() != change.new_place()
+}
+
 pub fn View.is_behind(self, ranking: [Text]) -> Bool { @items != @places.within(ranking) }
 
-// Brings the view up to date, and returns what changed. Departures come first, and then arrivals
-// and moves from the top down.
+// Brings the view up to date, and returns what changed.
 pub fn View.catch_up(edit self, ranking: [Text]) -> List<Change> {
   proved require has_no_repeats(ranking)
   claim @places == old @places and @items == @places.within(ranking)
@@ -80,17 +102,20 @@ pub fn View.catch_up(edit self, ranking: [Text]) -> List<Change> {
 
   // **Silence.** An unchanged view has no changes, and an item that kept its place isn't named.
   claim result.is_empty() == (@items == old @items)
-  claim every change in result {
-    change.old_place() == (old self).place_of(change.item())
-      and change.new_place() == @place_of(change.item())
-      and change.old_place() != change.new_place()
-  }
+  claim every change in result { is_real(change, old self, self) }
+
+  claim is_in_order(result)
 
   if not @is_behind(ranking) { return [] }
   after = @places.within(ranking)
   spec next = View { places: @places, items: after }
   var changes = List<Change>()
   for index, item in @items {
+    invariant is_in_order(changes)
+    invariant every change in changes {
+      change is :departure(_, from) and from < @places.first + index
+    }
+
     invariant every other: Text {
       has_left = @items.find(other) is some(at) and at < index and not after.has(other)
       applied(changes, other, @place_of(other)) == if has_left { none } else { @place_of(other) }
@@ -100,6 +125,8 @@ pub fn View.catch_up(edit self, ranking: [Text]) -> List<Change> {
   }
 
   for index, item in after {
+    invariant is_in_order(changes)
+    invariant every change in changes { (change.new_place() else 0) < @places.first + index }
     invariant every other: Text {
       is_pending = after.find(other) is some(at) and at >= index
       applied(changes, other, @place_of(other))
