@@ -14,7 +14,7 @@ pub type Broker {
   pub readonly now: Second,
   quotas: Quotas,
   ledger: Ledger = Ledger.new(),
-  boards: Map<Scope, Board> = Map(),  // A board lasts as long as it has subscribers.
+  boards: Map<Scope, Board> = Map(),
 }
   // **Totals.** The rolling totals always equal a fresh count.
   claim every scope, board in @boards { is_fresh(board, scope, @ledger, @now) }
@@ -24,10 +24,19 @@ pub type Broker {
   claim @boards.size <= @quotas.rankings
   claim every method { @quotas == old @quotas }
 
+  // A ranking takes up room only while someone subscribes to it.
+  claim every _, board in @boards { not board.views.is_empty() }
+
 spec fn is_fresh(board: Board, scope: Scope, sales: Ledger, now: Second) -> Bool {
   every item: Text {
     board.tally.units_of(item) == sales.sold(scope.area, scope.period_at(now), item)
   }
+}
+
+// Whether this is the ranking that a fresh count gives. Only one can be, as `only_one_is_top`
+// shows.
+spec fn Broker.is_fresh_ranking(self, scope: Scope, ranking: [Text]) -> Bool {
+  is_top(ranking, max_place, item => @ledger.sold(scope.area, scope.period_at(@now), item))
 }
 
 // What a subscriber has been told so far.
@@ -275,7 +284,8 @@ fn roll_boards(
 // ## Runners
 
 pub fn Broker.subscribe(edit self, scope: Scope, subscriber: Subscriber, places: Places) {
-  claim fails == (not (old @boards).has(scope) and (old @boards).size >= @quotas.rankings)
+  spec has_room = (old @boards).has(scope) or (old @boards).size < (old @quotas).rankings
+  claim if has_room { succeeds } else { fails :too_many_rankings and identical(self, old self) }
   claim if succeeds {
     @view(scope, subscriber) is some(view) and view.places == places and view.items.is_empty()
   }
@@ -300,6 +310,14 @@ pub fn Broker.unsubscribe(edit self, scope: Scope, subscriber: Subscriber) {
 }
 
 pub fn Broker.has_notice(self, scope: Scope, subscriber: Subscriber) -> Bool {
+  // There's a notice exactly when what the subscriber was told differs from a fresh count.
+  claim if @view(scope, subscriber) is some(view) {
+    @is_fresh_ranking(scope, @boards[scope].leaders)
+      and result == (view.items != view.places.within(@boards[scope].leaders))
+  } else {
+    not result
+  }
+
   @boards.get(scope) is some(board) and board.has_notice(subscriber)
 }
 
@@ -311,7 +329,7 @@ pub fn Broker.take_notice(edit self, scope: Scope, subscriber: Subscriber) -> Li
   // **Notices.** Applying the changes gives the subscriber's places in a freshly counted ranking.
   claim if result is some(changes) and (old self).view(scope, subscriber) is some(before) {
     ranking = @boards[scope].leaders
-    is_top(ranking, max_place, item => @ledger.sold(scope.area, scope.period_at(@now), item))
+    @is_fresh_ranking(scope, ranking)
       and @view(scope, subscriber) is some(after)
       and after.places == before.places
       and after.items == before.places.within(ranking)

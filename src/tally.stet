@@ -45,6 +45,16 @@ pub spec fn is_top(ranking: [Text], size: Int, sold: fn(Text) -> Int) -> Bool {
     }
 }
 
+// The totals alone settle a ranking, so it can't depend on which sold first or on who asks.
+pub proof fn only_one_is_top(a: [Text], b: [Text], size: Int, sold: fn(Text) -> Int) {
+  require is_top(a, size, sold), is_top(b, size, sold)
+  claim a == b
+
+  tops_start_alike(a, b, size, sold, min(a.size, b.size))
+  prove if a.size < b.size { not a.has(b[a.size]) }
+  prove if b.size < a.size { not b.has(a[b.size]) }
+}
+
 pub fn Tally.top(self, size: Size) -> List<Text> {
   claim is_top(result, size, item => @units_of(item))
 
