@@ -1,0 +1,170 @@
+// Draws command lines for several connections, sends them to the real main, and compares every byte
+// that comes back with a plain server's.
+import tasks
+import server/scenarios { checkpoint, close, move_clock, wait, write_bytes }
+import ./main
+import ./plain_server { PlainServer }
+
+with scenarios
+
+// ## What's drawn
+// With so few of each, lines often tie, repeat, conflict and meet the edge of a window.
+
+const client_count = 3
+
+type Client = Int where 0 <= it < client_count
+type Stand = s1 | s2
+type Receipt = Int where 0 <= it < 4
+type Zone = north | south
+type Item = cap | mug | pin | scarf
+type Few = Int where 1 <= it <= 3
+type SubscriptionName = top | rest | extra
+
+// How far a sale's time is from the broker's, or how far the clock is moved.
+table Offset    | seconds: Int {
+  too_long_ago  | -21_600
+  long_ago      | -21_599
+  a_moment_ago  | -2
+  just_now      | -1
+  now           | 0
+  soon          | 2
+  in_a_minute   | 60
+  over_a_minute | 61
+  in_six_hours  | 21_597
+}
+
+table Interest  | words: Str {
+  north_top     | "north 3 1-2"
+  north_rest    | "north 3 2-4"
+  north_longer  | "north 60 1-3"
+  south_second  | "south 1 1-1"
+  stadium_brief | "* 2 1-100"
+  stadium_all   | "* 21600 1-100"
+  stadium_next  | "* 21600 2-2"
+}
+
+table Mistake | line: Str {
+  no_units    | "SALE s1 0 north cap 0"
+  no_receipt  | "VOID s1"
+  long_window | "SUB top north 21601 1-2"
+  backwards   | "SUB extra north 3 2-1"
+  two_names   | "UNSUB top rest"
+  no_command  | "HELLO"
+}
+
+type Line =
+  | sale(Stand, Receipt, Zone, Item, Few, Offset?)
+  | repeat_last_sale
+  | void(Stand, Receipt)
+  | subscribe(SubscriptionName, Interest)
+  | unsubscribe(SubscriptionName)
+  | time
+  | mistake(Mistake)
+
+type Step =
+  | say(Client, Line)
+  | say_together(Client, Line, Line, Line)
+  | hang_up(Client)
+  | next_second
+  | set_clock(Offset)
+
+// ## Taking a step
+
+type Conversation { plain: PlainServer, now: Int, last_sale: Text = "SALE s1 0 north cap 1" }
+
+fn Conversation.text_of(edit self, line: Line) -> Text {
+  match line {
+    :sale(stand, receipt, zone, item, quantity, offset) => {
+      @last_sale = "SALE {stand.name} {receipt} {zone.name} {item.name} {quantity}"
+      if offset is some(given) { @last_sale.add(" {@now + given.seconds}") }
+      @last_sale
+    }
+    :repeat_last_sale => @last_sale
+    :void(stand, receipt) => "VOID {stand.name} {receipt}"
+    :subscribe(name, interest) => "SUB {name.name} {interest.words}"
+    :unsubscribe(name) => "UNSUB {name.name}"
+    :time => "TIME"
+    :mistake(mistake) => mistake.line
+  }
+}
+
+fn Conversation.take_step(edit self, step: Step) {
+  // The clock mustn't tick partway through a step.
+  if checkpoint().at % 1000 > 700 { @next_second() }
+  match step {
+    :say(client, line) => @say(client, [line])
+    :say_together(client, first, second, third) => @say(client, [first, second, third])
+    :hang_up(client) => {
+      close("client-{client}")
+      @plain.disconnect(client)
+      @say(client, [])
+    }
+    :next_second => @next_second()
+    :set_clock(offset) => {
+      move_clock(Duration.from_seconds(offset.seconds))
+      @next_second()
+    }
+  }
+}
+
+fn Conversation.next_second(edit self) {
+  wait(Duration.from_ms(1010 - checkpoint().at % 1000))
+  @now = checkpoint().at / 1000
+  @plain.set_time(@now)
+  @say(0, [])
+}
+
+// Sends the lines in one write, and checks what every client hears.
+fn Conversation.say(edit self, speaker: Client, lines: [Line]) {
+  var sent = "", expected = @plain.take_notices(speaker), is_closed = false
+  for line in lines {
+    text = @text_of(line)
+    sent.add("{text}\n")
+    if is_closed { continue }
+    reply = @plain.reply_to(speaker, text)
+    is_closed = reply == "ERR unknown_command\n"
+    if is_closed { @plain.disconnect(speaker) }
+    expected.add(reply + @plain.take_notices(speaker))
+  }
+
+  replies = tasks.map_index(client_count, client => {
+    write_bytes("client-{client}", if client == speaker { sent[..] } else { "" }, 20ms)
+  })
+
+  for client, reply in replies {
+    heard = reply.bytes().utf8_lossy()
+    expect reply.is_closed() == (client == speaker and is_closed)
+    if client == speaker {
+      expect heard == expected
+    } else if lines.size <= 1 {
+      expect heard == @plain.take_notices(client)
+    } else {
+      // The notices of several lines may be merged, but they have to leave nothing to tell.
+      @plain.hear(client, heard)
+      expect @plain.take_notices(client) == ""
+    }
+  }
+
+  if is_closed { @say(speaker, []) }  // It connects again.
+}
+
+// Every conversation begins with rankings that have something in them, and runners to tell.
+const opening: List<Step> = [
+  :next_second,
+  :say_together(0, :subscribe(:top, :north_top), :subscribe(:rest, :stadium_all), :time),
+  :say_together(1, :subscribe(:top, :north_rest), :subscribe(:rest, :stadium_next), :time),
+  :say_together(
+    2,
+    :sale(:s2, 1, :south, :pin, 2, :long_ago),
+    :sale(:s1, 1, :north, :mug, 1, none),
+    :sale(:s1, 0, :north, :cap, 1, none),
+  ),
+]
+
+test "every reply and notice is what a plain server would send" (steps: List<Step>) {
+  scenarios.run(main.main, settings: ["--listen", "127.0.0.1:8090"], () => {
+    now = checkpoint().at / 1000
+    var conversation = Conversation { plain: PlainServer.new(now), now }
+    for step in opening + steps { conversation.take_step(step) }
+  })
+}
