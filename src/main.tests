@@ -197,18 +197,74 @@ test "stands can refill a restarted broker by sending everything again" {
 
 // ## Connections
 
+// Eight clients take 32 rankings each, in a zone of their own.
+fn take_every_ranking() {
+  for client in 0..8 {
+    lines = List.filled_by(32, n => "SUB n{n} zone-{client} {600 + n} 1-100\n")
+    expect send("client-{client}", lines.join("")) == "OK\n".repeat(32)
+  }
+}
+
 test "subscriptions and rankings have quotas, and a client that leaves gives its share back" {
   with_server(() => {
-    for client in 0..8 {
-      lines = List.filled_by(32, n => "SUB n{n} zone-{client} {n + 1} 1-5\n")
-      expect send("client-{client}", lines.join("")) == "OK\n".repeat(32)
-    }
-
+    take_every_ranking()
     expect send("client-0", "SUB more zone-0 1 1-5\n") == "ERR too_many_subscriptions\n"
     expect send("ann", "SUB top north 60 1-5\n") == "ERR too_many_rankings\n"
     close("client-0")
     wait(1s)
     expect send("ann", "SUB top north 60 1-5\n") == "OK\n"
+  })
+}
+
+test "when others have taken every ranking, a runner can still share one, and keep it" {
+  with_server(() => {
+    take_every_ranking()
+    expect send("ann", "SUB top zone-0 600 1-1\n") == "OK\n"
+    for client in 0..8 { close("client-{client}") }
+
+    expect send("stand", "SALE s1 1 zone-0 cap 1\n") == "OK\n"
+    expect receive("ann") == "NOTICE top arrive:cap:1\n"
+  })
+}
+
+// Fills the socket of client-0, which has to have taken its rankings.
+fn flood_the_first_client() {
+  lines = List.filled_by(100, n => "SALE s1 {n} zone-0 {"{n}".pad_start(60, 'x')} 1\n")
+  expect send("stand", lines.join("")) == "OK\n".repeat(100)
+}
+
+test "a runner that hasn't read for a minute is dropped, and its rankings are given back" {
+  with_server(() => {
+    take_every_ranking()
+    flood_the_first_client()
+    wait(58s)
+    expect send("ann", "SUB top north 60 1-5\n") == "ERR too_many_rankings\n"
+
+    wait(3s)
+    lines = List.filled_by(33, n => "SUB n{n} north {n + 1} 1-5\n")
+    expect send("ann", lines[..32].join("")) == "OK\n".repeat(32)
+    expect send("bo", lines[32]) == "ERR too_many_rankings\n"
+    expect write_bytes_until("client-0", "", 1s, _ => false).is_closed()
+
+    // The others were sent nothing in that minute, so they had nothing to read.
+    _ = send("stand", "SALE s2 1 zone-1 cap 1\n")
+    expect receive("client-1").count("arrive:cap:1\n") == 32
+  })
+}
+
+test "a runner that reads again within a minute stays, and has lost nothing" {
+  with_server(() => {
+    take_every_ranking()
+    flood_the_first_client()
+    wait(58s)
+    backlog = receive("client-0")
+    for n in 0..32 {
+      notices = backlog.lines().filter(line => line.starts_with("NOTICE n{n} "))
+      expect ranking_from(notices.join("\n")).size == 100
+    }
+
+    wait(2m)
+    expect send("client-0", "UNSUB n0\n") == "OK\n"
   })
 }
 
@@ -235,6 +291,31 @@ test "a line that's too long closes the connection" {
   with_server(() => {
     reply = write_bytes("stand", "SALE {"x".repeat(600)}\n", 1s)
     expect reply.bytes() == "BYE line_too_long\n" and reply.is_closed()
+  })
+}
+
+test "a line can have 512 bytes, and no more" {
+  with_server(() => {
+    ending = each("\n", "\r\n")
+    expect send("stand", "VOID s1 1".pad_end(512) + ending) == "ERR unknown_sale\n"
+    expect send("stand", "VOID s1 1".pad_end(513) + ending) == "BYE line_too_long\n"
+  })
+}
+
+test "a runner that's in the middle of a line still hears its notices" {
+  with_server(() => {
+    expect send("ann", "SUB top north 60 1-5\nSALE s2 1 nor") == "OK\n"
+    _ = send("stand", "SALE s1 1 north cap 2\n")
+    expect receive("ann") == "NOTICE top arrive:cap:1\n"
+    expect send("ann", "th mug 1\n") == "OK\nNOTICE top arrive:mug:2\n"
+  })
+}
+
+test "a runner that stalls in the middle of a line is dropped, though it's still sent notices" {
+  with_server(() => {
+    _ = send("ann", "SUB top north 10 1-5\nSALE s1 1 north cap 1\nTIM")
+    reply = write_bytes_until("ann", "", 31s, _ => false)
+    expect reply.bytes() == "NOTICE top depart:cap:1\nBYE idle\n" and reply.is_closed()
   })
 }
 
