@@ -1,0 +1,102 @@
+#!/usr/bin/env python3
+"""Runs the built broker with little memory, which a scene can't do."""
+import contextlib
+import os
+import socket
+import subprocess
+import time
+
+PORT = int(os.environ["PORT"])
+
+
+@contextlib.contextmanager
+def broker(memory):
+    command = [os.environ["PROGRAM"], "--listen", f"127.0.0.1:{PORT}"]
+    server = subprocess.Popen(command, stdout=subprocess.PIPE, env={**os.environ, "STET_MEMORY": memory})
+    try:
+        assert server.stdout.readline().startswith(b"listening")
+        yield
+        server.terminate()
+        assert server.wait(20) == 0
+    finally:
+        server.kill()
+
+
+class Client:
+    def __init__(self):
+        self.socket = socket.create_connection(("127.0.0.1", PORT), timeout=60)
+        self.lines = self.socket.makefile("r")
+
+    def ask(self, *commands):
+        self.socket.sendall("".join(f"{command}\n" for command in commands).encode())
+        return [self.hear() for _ in commands]
+
+    def hear(self):
+        return self.lines.readline().strip()
+
+    def close(self):
+        self.lines.close()
+        self.socket.close()
+
+
+def sell_until_refused(stand, sale):
+    """Sends sale(0), sale(1) and so on, and returns how many were accepted before memory ran short."""
+    for receipt in range(1_000_000):
+        [reply] = stand.ask(sale(receipt))
+        if reply != "OK":
+            assert reply == "ERR out_of_memory", reply
+            return receipt
+    raise AssertionError("memory never ran short")
+
+
+def sales_are_refused_but_voids_and_notices_go_on():
+    stand, runner = Client(), Client()
+    assert stand.ask("SALE s 1 north cap 2", "SALE s 2 north mug 1") == ["OK", "OK"]
+    assert runner.ask("SUB top north 600 1-5") == ["OK"]
+    assert runner.hear() == "NOTICE top arrive:cap:1 arrive:mug:2"
+
+    def filler(receipt):
+        return f"SALE {0:064} {receipt:064} south {0:064} 1"
+
+    assert sell_until_refused(stand, filler) > 10_000
+
+    refused = ["SALE s 3 north pin 9", "SALE s 1 north cap 2", "SUB more north 600 1-5"]
+    assert stand.ask(*refused) == ["ERR out_of_memory"] * 3
+    assert stand.ask("VOID s 3", "UNSUB more") == ["ERR unknown_sale", "ERR unknown_subscription"]
+
+    # Even a stand that has only just connected can void.
+    assert Client().ask("VOID s 1") == ["OK"]
+    assert runner.hear() == "NOTICE top depart:cap:1 move:mug:2:1"
+    assert set(stand.ask(*[f"VOID {0:064} {receipt:064}" for receipt in range(1000)])) == {"OK"}
+    assert runner.ask("UNSUB top") == ["OK"]
+
+
+def a_full_broker_turns_away_newcomers_and_keeps_its_runners():
+    # Half of 32 MB, at 512 KB each, is 32 connections.
+    runners = [Client() for _ in range(31)]
+    for runner in runners:
+        assert runner.ask("SUB top north 600 1-5") == ["OK"]
+    stand = Client()
+    assert stand.ask("SALE s 1 south cap 1") == ["OK"]
+
+    time.sleep(6)  # After 5 s, a listener that evicted quiet clients would take a runner's place.
+    newcomer = Client()
+    assert newcomer.ask("SALE s 2 north mug 9") == ["BYE full"]
+    assert newcomer.lines.read() == ""
+    newcomer.close()
+
+    assert stand.ask("SALE s 3 north cap 1") == ["OK"]
+    for runner in runners:
+        assert runner.hear() == "NOTICE top arrive:cap:1"
+
+    runners.pop().close()
+    deadline = time.monotonic() + 20
+    while (reply := Client().ask("VOID s 2")) == ["BYE full"] and time.monotonic() < deadline:
+        time.sleep(0.1)
+    assert reply == ["ERR unknown_sale"]
+
+
+with broker("32M"):
+    sales_are_refused_but_voids_and_notices_go_on()
+with broker("32M"):
+    a_full_broker_turns_away_newcomers_and_keeps_its_runners()
