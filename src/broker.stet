@@ -257,6 +257,22 @@ pub fn Broker.set_time(edit self, now: Second) -> Set<ClientId> {
   to_wake
 }
 
+// The most totals that the passing of time could add, which is when every board gains every item
+// that it lacks. Time can't be refused, so there has to be memory for these.
+pub fn Broker.totals_to_come(self) -> Int {
+  claim 0 <= result <= @boards.size * @ledger.items().size()
+
+  items = @ledger.item_count()
+  var count = 0
+  for _, board in @boards {
+    invariant 0 <= count <= (@boards.size - _rest.size()) * items
+
+    count += max(items - board.tally.item_count(), 0)
+  }
+
+  count
+}
+
 fn roll_boards(
   edit boards: Map<Scope, Board>,
   sales: Ledger,

@@ -153,6 +153,22 @@ test "the quota on rankings doesn't stop anyone from joining one that's there" {
   broker.subscribe(north(60), runner("b"), top_three)
 }
 
+test "room is kept for each item that a ranking doesn't have yet" {
+  var broker = broker_with([north(60), north(600)])
+  broker.ring_up(1, "cap", 1)
+  expect broker.totals_to_come() == 0
+
+  broker.ring_up(2, "mug", 1, kickoff + 5)
+  broker.ring_up(3, "mug", 1, kickoff + 5)
+  expect broker.totals_to_come() == 2
+  _ = broker.set_time(kickoff + 5)
+  expect broker.totals_to_come() == 0
+
+  // Both would come back to the shorter window if the clock were set back.
+  _ = broker.set_time(kickoff + 100)
+  expect broker.totals_to_come() == 2
+}
+
 // ## Against a fresh count
 
 // With so few of each, steps often tie, overlap and meet the edge of a window.

@@ -11,11 +11,13 @@ import ./notices { Change, Places }
 import ./sales { Refusal, Sale, SaleId, Second }
 import ./scopes { Scope }
 
+const bytes_per_total = 320  // One with the longest name was measured at 250.
 const ranking_changed = tasks.Notify.new()
 
 pub shared port Hub = LiveBroker {
   catch_up,
   now,
+  memory_to_come,
   new_client,
   sell,
   void,
@@ -50,6 +52,9 @@ pub fn follow_the_clock() {
 pub fn LiveBroker.catch_up(edit self) { wake(@broker.set_time(this_second())) }
 
 pub fn LiveBroker.now(self) -> Second { @broker.now }
+
+// How many more bytes the rankings could need with no further command.
+pub fn LiveBroker.memory_to_come(self) -> Int { @broker.totals_to_come() * bytes_per_total }
 
 pub fn LiveBroker.new_client(edit self) -> ClientId {
   @client_count += 1

@@ -96,6 +96,12 @@ pub spec fn Ledger.items(self) -> SpecSet<Text> {
   SpecSet.of(@records_by_item.keys())
 }
 
+pub fn Ledger.item_count(self) -> Size {
+  claim result == @items().size()
+
+  @records_by_item.size
+}
+
 // Returns the reason why there's no room for another sale of this item, if there is one.
 pub fn Ledger.lack_of_room(self, item: Text, quotas: Quotas) -> Refusal? {
   claim if result is none { @size() < max_sales }

@@ -1,11 +1,13 @@
 // How much the broker holds, which bounds its memory and the work of one command.
 
 pub const max_sales = 1_000_000
+const max_items = 10_000
+const max_rankings = 256
 pub const max_subscriptions = 32  // for each connection
 
 // Tests pass smaller ones.
 pub data Quotas {
-  sales: Size = max_sales,  // including voided ones
-  items: Size = 10_000,     // different items among those sales
-  rankings: Size = 256,     // different scopes that have subscribers
-} where sales <= max_sales
+  sales: Size = max_sales,        // including voided ones
+  items: Size = max_items,        // different items among those sales
+  rankings: Size = max_rankings,  // different scopes that have subscribers
+} where sales <= max_sales and items <= max_items and rankings <= max_rankings

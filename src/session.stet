@@ -51,9 +51,10 @@ fn Session.subscribe(edit self, name: Name, scope: Scope, places: Places) {
   @subscriptions.push(subscription)
 }
 
-// The quotas may allow more than a small machine has room for.
+// The quotas may allow more than a small machine has room for. A sale that's ahead of the clock
+// takes little now, and much more when it enters the rankings.
 fn check_memory() {
-  if not config.has_memory_for_growth() { fail Refusal.out_of_memory }
+  if not config.has_memory_for_growth(Hub.memory_to_come()) { fail Refusal.out_of_memory }
 }
 
 pub fn Session.has_notices(self) -> Bool {

@@ -26,6 +26,8 @@ pub fn Tally.new() -> Tally {
 
 pub fn Tally.units_of(self, item: Str) -> Int { @units.get(item) else 0 }
 
+pub fn Tally.item_count(self) -> Size { @units.size }
+
 // **Ties.** The item with more units is ahead. If they've sold the same, the first by name is.
 pub spec fn is_ahead(a: Text, b: Text, sold: fn(Text) -> Int) -> Bool {
   sold(a) > sold(b) or (sold(a) == sold(b) and a < b)

@@ -71,6 +71,26 @@ def sales_are_refused_but_voids_and_notices_go_on():
     assert runner.ask("UNSUB top") == ["OK"]
 
 
+def sales_from_a_fast_clock_cannot_overrun_memory_when_their_time_comes():
+    runners = [Client() for _ in range(8)]
+    for n, runner in enumerate(runners):
+        subscriptions = [f"SUB n{i} * {600 + 32 * n + i} 1-1" for i in range(32)]
+        assert set(runner.ask(*subscriptions)) == {"OK"}
+
+    # These are in no ranking yet, and then they enter all 256 at once.
+    stand = Client()
+    soon = int(stand.ask("TIME")[0].split()[1]) + 5
+    accepted = sell_until_refused(stand, lambda n: f"SALE s {n} north {n:064} 1 {soon}")
+    assert accepted > 400
+    for runner in runners:
+        assert [runner.hear() for _ in range(32)] == [f"NOTICE n{i} arrive:{0:064}:1" for i in range(32)]
+    assert stand.ask("VOID s 1") == ["OK"]
+
+    # Rankings that are given up make room again.
+    assert set(runners[0].ask(*[f"UNSUB n{i}" for i in range(32)])) == {"OK"}
+    assert stand.ask(f"SALE s {accepted} north cap 1") == ["OK"]
+
+
 def a_full_broker_turns_away_newcomers_and_keeps_its_runners():
     # Half of 32 MB, at 512 KB each, is 32 connections.
     runners = [Client() for _ in range(31)]
@@ -98,5 +118,7 @@ def a_full_broker_turns_away_newcomers_and_keeps_its_runners():
 
 with broker("32M"):
     sales_are_refused_but_voids_and_notices_go_on()
+with broker("64M"):
+    sales_from_a_fast_clock_cannot_overrun_memory_when_their_time_comes()
 with broker("32M"):
     a_full_broker_turns_away_newcomers_and_keeps_its_runners()
