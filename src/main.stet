@@ -11,6 +11,9 @@ import server/listener
 import ./hub { Hub }
 import ./talk
 
+// The broker takes a notice as delivered, so one that's taken and not sent would be lost for good.
+claim never uses Hub.take_notice except [talk.send_notices]
+
 data Options is cli.Cli {
   listen: net.Address,  // where stands and runners connect
 }

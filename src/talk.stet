@@ -50,6 +50,10 @@ pub fn handle_connection(edit connection: listener.Connection) {
 }
 
 fn send_notices(edit connection: listener.Connection, client: Session) {
+  claim after Session.take_notices returned taken {
+    taken.is_empty() or listener.Connection.send(_, taken.bytes) called
+  }
+
   lines = client.take_notices()
   if not lines.is_empty() { connection.send(lines) }
 }
