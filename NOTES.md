@@ -1,6 +1,10 @@
 # Notes
 
 ## Open questions
+- **Should one runner be able to crowd out or hold up the others?** Rule 6 holds for what a
+  subscription hears, but not for how soon, or for getting one at all. README.md says where it
+  stops. A fair share needs a way to tell runners apart, which SPEC.md doesn't give, so for now
+  they're trusted.
 - **Should sales survive a restart?** SPEC.md doesn't ask for it, so they're kept in memory. A stand
   can safely send its sales and voids again, with their times, to refill a broker that has restarted.
 - **Who may publish?** SPEC.md names no sign-in, so anyone who can reach the port can sell, void and
@@ -21,12 +25,13 @@
 - A void that arrives before its sale is refused, and isn't remembered.
 - A repeat of a sale may leave out its time. If it gives one, it has to be the sale's.
 - Voided sales count toward the quotas until they're forgotten.
-- When memory is short, every `SALE` and `SUB` is refused, even a repeat. Voids still work.
+- When memory is short, every `SALE` and `SUB` is refused, even a repeat. Voids and notices still
+  work. Each ranking counts as if it already held every remembered item, at 320 bytes each, since
+  the clock could bring them all into it.
 - Rankings follow the machine's clock, even when it's set back. Forgotten sales don't come back.
 - Commands and names are case-sensitive, and a line has at most 512 bytes.
-- In a notice, departures come first, and then arrivals and moves from the top down. An item that's
-  pushed down a place has moved.
+- An item that's pushed down a place has moved.
 - A connection is closed after an hour of silence if it has no subscriptions, after 30 seconds in
-  the middle of a line, or after a minute of not reading what it's sent.
+  the middle of a line, or when its socket is full and it has read nothing for a minute.
 - Where it can, the broker says why it's closing a connection, with `BYE` and then `idle`,
   `line_too_long`, `full` or `shutting_down`.

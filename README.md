@@ -58,22 +58,57 @@ Subscriptions with the same zone and window share one ranking and its totals, wh
 places. The broker holds 1,000,000 sales of 10,000 different items, 256 rankings, and 32
 subscriptions for each connection.
 
+## How runners affect each other
+Nothing that another runner subscribes to, drops or fails to read changes which items are in your
+places, or makes your notices wrong. That's where the rule stops, since they all share one machine:
+- **Others can keep you from subscribing.** The 256 rankings are first come, first served, so eight
+  connections can take them all and keep them. You can then only join a zone and window that
+  someone already follows. A subscription that you have is never taken away for someone else's.
+- **Others can make you wait.** Everyone waits while a ranking is counted or moved on (see Speed),
+  and nothing limits how often a client asks for a new one. Your notices then come late, and a
+  change that's undone in the meantime is never mentioned. The broker's clock waits too, so a sale
+  that gives no time can be dated early by as much.
+- **Others can use up the room.** A newcomer gets `BYE full` once the connections are all taken, and
+  rankings count toward the memory whose shortage refuses everyone's `SALE` and `SUB`.
+
 ## What's proved
 These are about the broker's core, in src/broker.stet and the modules that it uses.
 - Applying a notice gives exactly the runner's places in a fresh count of the remembered sales,
-  with ties settled by name. That holds after any sales, voids and moves of the clock.
-- A notice has changes exactly when the runner's places differ from what it was last told, and it
-  names no item that kept its place.
-- A new sale adds exactly its units, and a remembered receipt that's sent again changes nothing.
-  No sale is forgotten until it's six hours old.
-- A void takes away exactly its sale's units, once, and nothing from a period that the sale wasn't in.
+  with ties settled by name. That holds after any sales, voids and moves of the clock, and the same
+  totals can only give one ranking.
+- A runner has a notice exactly when its places differ from what it was last told. The notice names
+  no item that kept its place, and each place that it gives is right. Departures come first, and
+  then arrivals and moves, each from the top down.
+- A new sale adds exactly its units. It's only refused if it's too old, too far ahead, or over the
+  quota of sales or of items, and the refusal says which.
+- A remembered receipt is accepted for the same sale and is a `conflict` for any other, and either
+  way it changes nothing. It's remembered until the broker's clock makes its sale six hours old.
+- A void takes away exactly its sale's units, once, and nothing from a period that the sale wasn't
+  in. It's only refused if the receipt isn't remembered.
 - When a sale, a void or the clock changes the places of a runner that was up to date, that runner
   is listed to be woken.
 - Subscribing, unsubscribing and taking a notice leave the sales and all other subscriptions alone.
+- The quotas of sales, items and rankings are never exceeded. A ranking takes up room only while it
+  has a subscriber, and a subscription is only refused if it needs a new one and there's no room.
 
-The rest is only tested: reading commands, writing notices as text, waking connections and sending
-to them, following the clock, telling a conflict from a repeat, and the quotas. The tests compare
-the broker with a plain recount, and run the server with racing clients, a slow runner and a restart.
+Two more things are proved of the server around it. Notices are taken from the core in only one
+place, which always passes the resulting text on to be sent. And no index or arithmetic in src/ can
+go out of range, apart from counters such as the number of clients so far. One assumption is
+checked at run time instead: that the core still has each subscription that a connection holds.
+
+## What's only tested
+The proofs begin with a command that has been read, and end with a list of changes and a list of
+clients to wake. So these are only tested:
+- Reading commands, writing replies and notices, waking connections and following the clock.
+  src/conversations.tests sends drawn lines from three connections to the running server, and
+  compares every reply and notice with a plain model. When a client sends several lines at once, the
+  others' notices may be merged, so those only have to add up to the right ranking.
+- The refusals that come before the core: `bad_arguments`, `name_in_use`, `unknown_subscription`,
+  `too_many_subscriptions` and `out_of_memory`.
+- Racing clients, slow runners, timeouts, giving back a closed connection's rankings, restarts and
+  shutdown, in src/main.tests.
+- The limits' actual numbers, such as six hours or 256, since the claims use the code's constants.
+- Memory, `BYE full` and the full quotas, which the scripts in test/ try on the built program.
 
 ## Speed
 It runs on one core. It took about 50,000 sales a second with 200 runners on 20 rankings, and about
@@ -81,3 +116,6 @@ It runs on one core. It took about 50,000 sales a second with 200 runners on 20 
 rankings used 1.4 GB. Clients wait while a new ranking is counted, which is 0.2 s for a million
 sales. The longest wait measured was 15 s, when a million sales with the same time entered 256
 rankings at once.
+
+It may use all of the machine's or the container's memory, unless you set a limit such as
+`STET_MEMORY=4G`. It refuses `SALE` and `SUB` at 70% of that, and takes one connection for each MB.
