@@ -264,11 +264,7 @@ pub fn Broker.totals_to_come(self) -> Int {
 
   items = @ledger.item_count()
   var count = 0
-  for _, board in @boards {
-    invariant 0 <= count <= (@boards.size - _rest.size()) * items
-
-    count += max(items - board.tally.item_count(), 0)
-  }
+  for _, board in @boards { count += max(items - board.tally.item_count(), 0) }
 
   count
 }

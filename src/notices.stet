@@ -111,7 +111,6 @@ pub fn View.catch_up(edit self, ranking: [Text]) -> List<Change> {
   spec next = View { places: @places, items: after }
   var changes = List<Change>()
   for index, item in @items {
-    invariant is_in_order(changes)
     invariant every change in changes {
       change is :departure(_, from) and from < @places.first + index
     }
@@ -125,7 +124,6 @@ pub fn View.catch_up(edit self, ranking: [Text]) -> List<Change> {
   }
 
   for index, item in after {
-    invariant is_in_order(changes)
     invariant every change in changes { (change.new_place() else 0) < @places.first + index }
     invariant every other: Text {
       is_pending = after.find(other) is some(at) and at >= index

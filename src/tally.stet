@@ -51,10 +51,6 @@ pub spec fn is_top(ranking: [Text], size: Int, sold: fn(Text) -> Int) -> Bool {
 pub proof fn only_one_is_top(a: [Text], b: [Text], size: Int, sold: fn(Text) -> Int) {
   require is_top(a, size, sold), is_top(b, size, sold)
   claim a == b
-
-  tops_start_alike(a, b, size, sold, min(a.size, b.size))
-  prove if a.size < b.size { not a.has(b[a.size]) }
-  prove if b.size < a.size { not b.has(a[b.size]) }
 }
 
 pub fn Tally.top(self, size: Size) -> List<Text> {

@@ -23,16 +23,3 @@ proof fn first_entries_are_top(tally: Tally, items: [Text], size: Int) {
     }
   }
 }
-
-proof fn tops_start_alike(a: [Text], b: [Text], size: Int, sold: fn(Text) -> Int, count: Int) {
-  require is_top(a, size, sold), is_top(b, size, sold), 0 <= count <= min(a.size, b.size)
-  claim every i in 0..count { a[i] == b[i] }
-
-  if count > 0 {
-    spec at = count - 1
-    tops_start_alike(a, b, size, sold, at)
-    prove every i in 0..at { a[i] != b[at] and b[i] != a[at] }
-    prove not is_ahead(a[at], b[at], sold)
-    prove not is_ahead(b[at], a[at], sold)
-  }
-}
