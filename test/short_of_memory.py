@@ -56,9 +56,17 @@ def sales_are_refused_but_voids_and_notices_go_on():
     assert runner.hear() == "NOTICE top arrive:cap:1 arrive:mug:2"
 
     def filler(receipt):
-        return f"SALE {0:064} {receipt:064} south {0:064} 1"
+        return f"SALE {0:064} {receipt:064} south {receipt % 9000:064} 1"
 
-    assert sell_until_refused(stand, filler) > 10_000
+    # The runtime's measure of memory wavers by some 100 KB, so the first refusal isn't final. To
+    # get well past it, give up a ranking's 3 MB, fill half of that, and take the ranking again.
+    assert runner.ask("SUB spare east 600 1-5") == ["OK"]
+    accepted = sell_until_refused(stand, filler)
+    assert accepted > 10_000
+    assert runner.ask("UNSUB spare") == ["OK"]
+    for receipt in range(accepted, accepted + 2000):
+        assert stand.ask(filler(receipt)) == ["OK"]
+    assert runner.ask("SUB spare east 600 1-5") == ["OK"]
 
     refused = ["SALE s 3 north pin 9", "SALE s 1 north cap 2", "SUB more north 600 1-5"]
     assert stand.ask(*refused) == ["ERR out_of_memory"] * 3
@@ -68,7 +76,10 @@ def sales_are_refused_but_voids_and_notices_go_on():
     assert Client().ask("VOID s 1") == ["OK"]
     assert runner.hear() == "NOTICE top depart:cap:1 move:mug:2:1"
     assert set(stand.ask(*[f"VOID {0:064} {receipt:064}" for receipt in range(1000)])) == {"OK"}
-    assert runner.ask("UNSUB top") == ["OK"]
+
+    # Rankings that are given up make room again.
+    assert runner.ask("UNSUB top", "UNSUB spare") == ["OK", "OK"]
+    assert stand.ask("SALE s 3 north pin 9") == ["OK"]
 
 
 def sales_from_a_fast_clock_cannot_overrun_memory_when_their_time_comes():
@@ -85,10 +96,6 @@ def sales_from_a_fast_clock_cannot_overrun_memory_when_their_time_comes():
     for runner in runners:
         assert [runner.hear() for _ in range(32)] == [f"NOTICE n{i} arrive:{0:064}:1" for i in range(32)]
     assert stand.ask("VOID s 1") == ["OK"]
-
-    # Rankings that are given up make room again.
-    assert set(runners[0].ask(*[f"UNSUB n{i}" for i in range(32)])) == {"OK"}
-    assert stand.ask(f"SALE s {accepted} north cap 1") == ["OK"]
 
 
 def a_full_broker_turns_away_newcomers_and_keeps_its_runners():
