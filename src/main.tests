@@ -181,6 +181,21 @@ test "rankings follow the clock when it's set forward or back" {
   })
 }
 
+// To the broker, being held up for a while looks the same as a clock that's set forward.
+test "a sale that's made just after the broker was held up counts for its whole window" {
+  with_server(() => {
+    _ = send("ann", "SUB top north 60 1-5\n")
+    wait(Duration.from_ms(1010 - checkpoint().at % 1000))
+    move_clock(2m)
+    stand_time: Text = each("", " {checkpoint().at / 1000}")
+    expect send("stand", "SALE s1 1 north cap 1{stand_time}\n") == "OK\n"
+    wait(58s)
+    expect receive("ann") == "NOTICE top arrive:cap:1\n"
+    wait(2s)
+    expect receive("ann") == "NOTICE top depart:cap:1\n"
+  })
+}
+
 test "stands can refill a restarted broker by sending everything again" {
   with_server(() => {
     now = broker_time()
