@@ -67,6 +67,7 @@ type Step =
   | hang_up(Client)
   | next_second
   | set_clock(Offset)
+  | set_clock_and_say(Offset, Client, Line)
 
 // ## Taking a step
 
@@ -104,13 +105,22 @@ fn Conversation.take_step(edit self, step: Step) {
       move_clock(Duration.from_seconds(offset.seconds))
       @next_second()
     }
+    :set_clock_and_say(offset, client, line) => {
+      move_clock(Duration.from_seconds(offset.seconds))
+      @read_the_clock()
+      @say(client, [line, :time])  // The broker has had no tick in which to notice.
+    }
   }
+}
+
+fn Conversation.read_the_clock(edit self) {
+  @now = checkpoint().at / 1000
+  @plain.set_time(@now)
 }
 
 fn Conversation.next_second(edit self) {
   wait(Duration.from_ms(1010 - checkpoint().at % 1000))
-  @now = checkpoint().at / 1000
-  @plain.set_time(@now)
+  @read_the_clock()
   @say(0, [])
 }
 
