@@ -66,8 +66,8 @@ places, or makes your notices wrong. That's where the rule stops, since they all
   someone already follows. A subscription that you have is never taken away for someone else's.
 - **Others can make you wait.** Everyone waits while a ranking is counted or moved on (see Speed),
   and nothing limits how often a client asks for a new one. Your notices then come late, and a
-  change that's undone in the meantime is never mentioned. The broker's clock waits too, so a sale
-  that gives no time can be dated early by as much.
+  change that's undone in the meantime is never mentioned. A sale that gives no time is dated
+  when the broker gets to it.
 - **Others can use up the room.** A newcomer gets `BYE full` once the connections are all taken, and
   rankings count toward the memory whose shortage refuses everyone's `SALE` and `SUB`.
 
@@ -114,7 +114,7 @@ clients to wake. So these are only tested:
 It runs on one core. It took about 50,000 sales a second with 200 runners on 20 rankings, and about
 400 with 500 runners on 256 rankings that every sale reached. Full quotas of sales, items and
 rankings used 1.4 GB. Clients wait while a new ranking is counted, which is 0.2 s for a million
-sales. The longest wait measured was 15 s, when a million sales with the same time entered 256
+sales. The longest wait measured was 23 s, when a million sales with the same time entered 256
 rankings at once.
 
 It may use all of the machine's or the container's memory, unless you set a limit such as

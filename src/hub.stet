@@ -39,8 +39,7 @@ fn wake(clients: Set<ClientId>) {
 
 fn this_second() -> Second { Clock.now().seconds() }
 
-// Moves the windows as each second begins, even if nothing is sold. Commands leave this to the
-// background, since a jump of the clock can take more work than a connection is allowed.
+// Moves the windows as each second begins, even if no command arrives.
 pub fn follow_the_clock() {
   loop {
     now = Clock.now()
@@ -49,7 +48,10 @@ pub fn follow_the_clock() {
   }
 }
 
-pub fn LiveBroker.catch_up(edit self) { wake(@broker.set_time(this_second())) }
+pub fn LiveBroker.catch_up(edit self) {
+  now = this_second()
+  if now != @broker.now { wake(@broker.set_time(now)) }
+}
 
 pub fn LiveBroker.now(self) -> Second { @broker.now }
 

@@ -3,8 +3,9 @@
 // Notices aren't queued. Each is worked out when its connection is ready to send it, so a slow
 // runner holds up nobody and skips straight to the latest ranking.
 import net
+import tasks
 import server/listener
-import ./hub
+import ./hub { Hub }
 import ./protocol { BadLine }
 import ./sales { Refusal }
 import ./session { Session }
@@ -12,6 +13,8 @@ import ./session { Session }
 const idle_timeout = 1h  // A stand may sell nothing for a whole half.
 
 pub const options: listener.Options = listener.Options {
+  // Any connection may be the one that moves the windows, which can take 23 s with full quotas.
+  limits: tasks.Limits { cpu: :per_slice(5m) },
   idle_timeout,
   read_timeout: 30s,
   request_read_timeout: 30s,
@@ -31,6 +34,9 @@ pub fn handle_connection(edit connection: listener.Connection) {
       hub.wake_key(session.client),
       () => session.has_notices(),
     )
+
+    // If the broker was held up, the background may not have noticed yet.
+    Hub.catch_up()
 
     // A reply never overtakes a notice that was due before its command arrived.
     send_notices(edit connection, session)
