@@ -98,6 +98,23 @@ def sales_from_a_fast_clock_cannot_overrun_memory_when_their_time_comes():
     assert stand.ask("VOID s 1") == ["OK"]
 
 
+def runners_stay_connected_when_their_empty_places_fill():
+    # These fill every place at once, after subscriptions and other sales have used up the memory.
+    stand = Client()
+    soon = int(stand.ask("TIME")[0].split()[1]) + 5
+    assert set(stand.ask(*[f"SALE s {n} north {n:064} 1 {soon}" for n in range(100)])) == {"OK"}
+    runners = [Client() for _ in range(50)]
+    replies = [runner.ask(*[f"SUB n{i} north 600 1-100" for i in range(32)]) for runner in runners]
+    assert replies[:20] == [["OK"] * 32] * 20
+    sell_until_refused(stand, lambda n: f"SALE {0:064} {n:064} south {0:064} 1")
+
+    arrivals = " ".join(f"arrive:{n:064}:{n + 1}" for n in range(100))
+    for runner, its_replies in zip(runners, replies):
+        for i, reply in enumerate(its_replies):
+            if reply != "ERR out_of_memory":
+                assert runner.hear() == f"NOTICE n{i} {arrivals}"
+
+
 def a_full_broker_turns_away_newcomers_and_keeps_its_runners():
     # Half of 32 MB, at 512 KB each, is 32 connections.
     runners = [Client() for _ in range(31)]
@@ -127,5 +144,7 @@ with broker("32M"):
     sales_are_refused_but_voids_and_notices_go_on()
 with broker("64M"):
     sales_from_a_fast_clock_cannot_overrun_memory_when_their_time_comes()
+with broker("56M"):
+    runners_stay_connected_when_their_empty_places_fill()
 with broker("32M"):
     a_full_broker_turns_away_newcomers_and_keeps_its_runners()
