@@ -2,6 +2,7 @@
 """Runs the built broker with little memory, which a scene can't do."""
 import contextlib
 import os
+import random
 import socket
 import subprocess
 import time
@@ -24,12 +25,23 @@ def broker(memory):
 
 class Client:
     def __init__(self):
-        self.socket = socket.create_connection(("127.0.0.1", PORT), timeout=60)
+        # With small buffers, a notice that hasn't been read stays in the broker's memory.
+        self.socket = socket.socket()
+        self.socket.setsockopt(socket.SOL_SOCKET, socket.SO_RCVBUF, 16_384)
+        self.socket.setsockopt(socket.IPPROTO_TCP, socket.TCP_MAXSEG, 1400)
+        self.socket.settimeout(60)
+        self.socket.connect(("127.0.0.1", PORT))
         self.lines = self.socket.makefile("r")
 
     def ask(self, *commands):
         self.socket.sendall("".join(f"{command}\n" for command in commands).encode())
         return [self.hear() for _ in commands]
+
+    def ask_past_notices(self, command):
+        [line] = self.ask(command)
+        while line.startswith("NOTICE"):
+            line = self.hear()
+        return line
 
     def hear(self):
         return self.lines.readline().strip()
@@ -115,6 +127,37 @@ def runners_stay_connected_when_their_empty_places_fill():
                 assert runner.hear() == f"NOTICE n{i} {arrivals}"
 
 
+def nobody_is_cut_off_however_memory_is_used_up(rng, megabytes):
+    stand, *runners = [Client() for _ in range(megabytes)]  # as many as it takes
+    items, rankings = rng.choice([100, 10_000]), rng.choice([1, 4, 256])
+    sale_time = int(stand.ask("TIME")[0].split()[1]) + rng.choice([0, 2])
+
+    def offer(client, command):
+        assert client.ask_past_notices(command) in ("OK", "ERR out_of_memory")
+
+    def sell():
+        for n in range(items):
+            offer(stand, f"SALE s {n} north {n:064} 1 {sale_time}")
+
+    def sell_elsewhere():
+        sell_until_refused(stand, lambda n: f"SALE {0:064} {n:064} south {0:064} 1")
+
+    def subscribe():
+        for runner in runners:
+            for i in range(32):
+                offer(runner, f"SUB {i:064} north {600 + rng.randrange(rankings)} 1-{rng.choice([1, 100, 100])}")
+
+    for step in rng.choice([[sell, subscribe], [subscribe, sell]]) + [sell_elsewhere]:
+        step()
+
+    # Neither the clock nor a void can be refused. These move every item, while no runner reads.
+    time.sleep(max(sale_time + 0.1 - time.time(), 0))
+    for n in range(10):
+        assert stand.ask_past_notices(f"VOID s {n}") in ("OK", "ERR unknown_sale")
+    for runner in runners:
+        assert runner.ask_past_notices("TIME").startswith("OK ")
+
+
 def a_full_broker_turns_away_newcomers_and_keeps_its_runners():
     # Half of 32 MB, at 512 KB each, is 32 connections.
     runners = [Client() for _ in range(31)]
@@ -148,3 +191,9 @@ with broker("56M"):
     runners_stay_connected_when_their_empty_places_fill()
 with broker("32M"):
     a_full_broker_turns_away_newcomers_and_keeps_its_runners()
+for seed in range(12):
+    print(f"seed {seed}", flush=True)
+    rng = random.Random(seed)
+    megabytes = rng.choice([16, 32])
+    with broker(f"{megabytes}M"):
+        nobody_is_cut_off_however_memory_is_used_up(rng, megabytes)
