@@ -27,7 +27,8 @@
 - Voided sales count toward the quotas until they're forgotten.
 - When memory is short, every `SALE` and `SUB` is refused, even a repeat. Voids and notices still
   work. Each ranking counts as if it already held every remembered item, at 320 bytes each, since
-  the clock could bring them all into it.
+  the clock could bring them all into it. Each subscription counts for 560 bytes a place, on top of
+  what it holds.
 - Rankings follow the machine's clock, even when it's set back. Forgotten sales don't come back.
 - Commands and names are case-sensitive, and a line has at most 512 bytes.
 - An item that's pushed down a place has moved.

@@ -69,7 +69,8 @@ places, or makes your notices wrong. That's where the rule stops, since they all
   change that's undone in the meantime is never mentioned. A sale that gives no time is dated
   when the broker gets to it.
 - **Others can use up the room.** A newcomer gets `BYE full` once the connections are all taken, and
-  rankings count toward the memory whose shortage refuses everyone's `SALE` and `SUB`.
+  rankings and subscriptions count toward the memory whose shortage refuses everyone's `SALE` and
+  `SUB`, even while they're empty.
 
 ## What's proved
 These are about the broker's core, in src/broker.stet and the modules that it uses.
@@ -93,8 +94,9 @@ These are about the broker's core, in src/broker.stet and the modules that it us
 
 Two more things are proved of the server around it. Notices are taken from the core in only one
 place, which always passes the resulting text on to be sent. And no index or arithmetic in src/ can
-go out of range, apart from counters such as the number of clients so far. One assumption is
-checked at run time instead: that the core still has each subscription that a connection holds.
+go out of range, apart from counters such as the number of clients so far. Two assumptions are
+checked at run time instead: that the core still has each subscription that a connection holds, and
+that the number of bytes kept free for subscriptions fits in 64 bits.
 
 ## What's only tested
 The proofs begin with a command that has been read, and end with a list of changes and a list of

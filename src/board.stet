@@ -12,7 +12,9 @@ pub type Board {
   pub readonly tally: Tally = Tally.new(),
   pub readonly leaders: List<Text> = [],
   pub readonly views: Map<Subscriber, View> = Map(),
+  pub readonly places_followed: Int = 0,  // by all of its subscribers together
 }
+  claim @places_followed == @views.values().sum(view => view.places.last - view.places.first + 1)
   claim is_top(@leaders, max_place, item => @tally.units_of(item))
 
 pub fn Board.new(totals: Map<Text, Int>) -> Board {
@@ -31,13 +33,15 @@ pub fn Board.new(totals: Map<Text, Int>) -> Board {
 pub fn Board.subscribe(edit self, subscriber: Subscriber, places: Places) {
   claim identical(@tally, old @tally)
 
+  @unsubscribe(subscriber)
   @views[subscriber] = View.new(places)
+  @places_followed += places.count()
 }
 
 pub fn Board.unsubscribe(edit self, subscriber: Subscriber) {
   claim identical(@tally, old @tally)
 
-  @views.swap_remove(subscriber)
+  if @views.swap_remove(subscriber) is some(view) { @places_followed -= view.places.count() }
 }
 
 pub fn Board.has_notice(self, subscriber: Subscriber) -> Bool {

@@ -321,6 +321,16 @@ pub fn Broker.unsubscribe(edit self, scope: Scope, subscriber: Subscriber) {
   if board.views.is_empty() { @boards.swap_remove(scope) }
 }
 
+// The places of all subscriptions together.
+pub fn Broker.places_followed(self) -> i128 {
+  claim result == @boards.values().sum(board => board.places_followed)
+
+  var count: i128 = 0
+  for _, board in @boards { count += board.places_followed }
+
+  count
+}
+
 pub fn Broker.has_notice(self, scope: Scope, subscriber: Subscriber) -> Bool {
   // There's a notice exactly when what the subscriber was told differs from a fresh count.
   claim if @view(scope, subscriber) is some(view) {

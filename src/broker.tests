@@ -169,6 +169,14 @@ test "room is kept for each item that a ranking doesn't have yet" {
   expect broker.totals_to_come() == 2
 }
 
+test "room is kept for each subscription's places, until it ends" {
+  var broker = broker_with([north(60), north(600)])
+  broker.subscribe(north(60), runner("rest"), Places { first: 91, last: 100 })
+  expect broker.places_followed() == 16
+  broker.unsubscribe(north(60), runner("top"))
+  expect broker.places_followed() == 13
+}
+
 // ## Against a fresh count
 
 // With so few of each, steps often tie, overlap and meet the edge of a window.

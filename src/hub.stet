@@ -12,6 +12,11 @@ import ./sales { Refusal, Sale, SaleId, Second }
 import ./scopes { Scope }
 
 const bytes_per_total = 320  // One with the longest name was measured at 250.
+
+// A runner's copy of an item takes up to 100 bytes. Its departure and another's arrival take 152 in
+// a notice, whose text can briefly need three times its size as it grows.
+const bytes_per_place = 560
+
 const ranking_changed = tasks.Notify.new()
 
 pub shared port Hub = LiveBroker {
@@ -55,8 +60,12 @@ pub fn LiveBroker.catch_up(edit self) {
 
 pub fn LiveBroker.now(self) -> Second { @broker.now }
 
-// How many more bytes the rankings could need with no further command.
-pub fn LiveBroker.memory_to_come(self) -> Int { @broker.totals_to_come() * bytes_per_total }
+// How many more bytes the rankings and their runners could need after voids and the passing of
+// time, neither of which can be refused.
+pub fn LiveBroker.memory_to_come(self) -> Int {
+  bytes = @broker.totals_to_come() * bytes_per_total + @broker.places_followed() * bytes_per_place
+  Int.of(bytes) else panic("subscriptions are refused once there's no memory for them")
+}
 
 pub fn LiveBroker.new_client(edit self) -> ClientId {
   @client_count += 1

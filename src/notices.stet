@@ -13,6 +13,8 @@ pub type Change =
   | departure(item: Text, from: Place)
   | move(item: Text, from: Place, to: Place)
 
+pub fn Places.count(self) -> Int { @last - @first + 1 }
+
 // Returns the items in these places. It's short of some if few items have sold.
 pub fn Places.within(self, ranking: [Text]) -> [Text] {
   claim every index in 0..=@last - @first { result.get(index) == ranking.get(@first - 1 + index) }
