@@ -80,8 +80,8 @@ def sales_are_refused_but_voids_and_notices_go_on():
         assert stand.ask(filler(receipt)) == ["OK"]
     assert runner.ask("SUB spare east 600 1-5") == ["OK"]
 
-    refused = ["SALE s 3 north pin 9", "SALE s 1 north cap 2", "SUB more north 600 1-5"]
-    assert stand.ask(*refused) == ["ERR out_of_memory"] * 3
+    assert stand.ask("SALE s 3 north pin 9", "SUB more north 600 1-5") == ["ERR out_of_memory"] * 2
+    assert stand.ask("SALE s 1 north cap 2", "SALE s 1 north cap 3") == ["OK", "ERR conflict"]
     assert stand.ask("VOID s 3", "UNSUB more") == ["ERR unknown_sale", "ERR unknown_subscription"]
 
     # Even a stand that has only just connected can void.
