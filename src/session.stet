@@ -20,6 +20,10 @@ pub fn Session.has_subscriptions(self) -> Bool { not @subscriptions.is_empty() }
 
 // Returns the reply.
 pub fn Session.run(edit self, command: Command) -> Text {
+  // Only the broker knows whether a receipt has been counted, so nothing here may answer for it.
+  claim if command is :sell(id, sale, time) { Hub.sell(id, sale, time) called }
+  claim if command is :void(id) { Hub.void(id) called }
+
   match command {
     :time => return "OK {Hub.now()}"
     :sell(id, sale, time) => {
