@@ -25,7 +25,7 @@
 - A void that arrives before its sale is refused, and isn't remembered.
 - A repeat of a sale may leave out its time. If it gives one, it has to be the sale's.
 - Voided sales count toward the quotas until they're forgotten.
-- When memory is short, every `SALE` and `SUB` is refused, even a repeat. Voids and notices still
+- When memory is short, new sales and subscriptions are refused. Repeats, voids and notices still
   work. Each ranking counts as if it already held every remembered item, at 320 bytes each, since
   the clock could bring them all into it. Each subscription counts for 560 bytes a place, on top of
   what it holds.

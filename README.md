@@ -69,8 +69,8 @@ places, or makes your notices wrong. That's where the rule stops, since they all
   change that's undone in the meantime is never mentioned. A sale that gives no time is dated
   when the broker gets to it.
 - **Others can use up the room.** A newcomer gets `BYE full` once the connections are all taken, and
-  rankings and subscriptions count toward the memory whose shortage refuses everyone's `SALE` and
-  `SUB`, even while they're empty.
+  rankings and subscriptions count toward the memory whose shortage refuses everyone's new sales and
+  subscriptions, even while they're empty.
 
 ## What's proved
 These are about the broker's core, in src/broker.stet and the modules that it uses.
@@ -80,8 +80,8 @@ These are about the broker's core, in src/broker.stet and the modules that it us
 - A runner has a notice exactly when its places differ from what it was last told. The notice names
   no item that kept its place, and each place that it gives is right. Departures come first, and
   then arrivals and moves, each from the top down.
-- A new sale adds exactly its units. It's only refused if it's too old, too far ahead, or over the
-  quota of sales or of items, and the refusal says which.
+- A new sale adds exactly its units. It's only refused if it's too old, too far ahead or over the
+  quota of sales or of items, or if the core is told that memory is short. The refusal says which.
 - A remembered receipt is accepted for the same sale and is a `conflict` for any other, and either
   way it changes nothing. It's remembered until the broker's clock makes its sale six hours old.
 - A void takes away exactly its sale's units, once, and nothing from a period that the sale wasn't
@@ -92,11 +92,15 @@ These are about the broker's core, in src/broker.stet and the modules that it us
 - The quotas of sales, items and rankings are never exceeded. A ranking takes up room only while it
   has a subscriber, and a subscription is only refused if it needs a new one and there's no room.
 
-Two more things are proved of the server around it. Notices are taken from the core in only one
-place, which always passes the resulting text on to be sent. And no index or arithmetic in src/ can
-go out of range, apart from counters such as the number of clients so far. Two assumptions are
-checked at run time instead: that the core still has each subscription that a connection holds, and
-that the number of bytes kept free for subscriptions fits in 64 bits.
+These are proved of the server around it.
+- Every sale and void that a connection runs goes to the core, even when memory is short.
+- Notices are taken from the core in only one place, which always passes the resulting text on to
+  be sent.
+- No index or arithmetic in src/ can go out of range, apart from counters such as the number of
+  clients so far.
+
+Two assumptions are checked at run time instead: that the core still has each subscription that a
+connection holds, and that the number of bytes kept free for subscriptions fits in 64 bits.
 
 ## What's only tested
 The proofs begin with a command that has been read, and end with a list of changes and a list of
@@ -106,7 +110,7 @@ clients to wake. So these are only tested:
   compares every reply and notice with a plain model. When a client sends several lines at once, the
   others' notices may be merged, so those only have to add up to the right ranking.
 - The refusals that come before the core: `bad_arguments`, `name_in_use`, `unknown_subscription`,
-  `too_many_subscriptions` and `out_of_memory`.
+  `too_many_subscriptions` and a subscription's `out_of_memory`.
 - Racing clients, slow runners, timeouts, giving back a closed connection's rankings, restarts and
   shutdown, in src/main.tests.
 - The limits' actual numbers, such as six hours or 256, since the claims use the code's constants.
@@ -120,4 +124,5 @@ sales. The longest wait measured was 23 s, when a million sales with the same ti
 rankings at once.
 
 It may use all of the machine's or the container's memory, unless you set a limit such as
-`STET_MEMORY=4G`. It refuses `SALE` and `SUB` at 70% of that, and takes one connection for each MB.
+`STET_MEMORY=4G`. It refuses new sales and subscriptions at 70% of that, and takes one connection
+for each MB.

@@ -70,11 +70,17 @@ pub fn Broker.new(now: Second, quotas: Quotas = Quotas {}) -> Broker { Broker { 
 
 // Counts a sale, unless it's a repeat of one that the broker already has. If its stand gives no
 // time, it happened now.
-pub fn Broker.sell(edit self, id: SaleId, sale: Sale, stand_time: Second?) -> Set<ClientId> {
+pub fn Broker.sell(
+  edit self,
+  id: SaleId,
+  sale: Sale,
+  stand_time: Second?,
+  has_memory: Bool,
+) -> Set<ClientId> {
   spec is_new = (old @ledger).find(id) is none
   spec added = Record { id, sale, time: stand_time else old @now }
 
-  // A new sale is only refused for its time or because a quota is used up, and it's told which.
+  // A new sale is only refused for its time, a quota or lack of memory, and it's told which.
   claim if is_new {
     age = old @now - added.time
     items = (old @ledger).items()
@@ -86,6 +92,8 @@ pub fn Broker.sell(edit self, id: SaleId, sale: Sale, stand_time: Second?) -> Se
       fails :too_many_sales
     } else if not items.has(sale.item) and items.size() >= @quotas.items {
       fails :too_many_items
+    } else if not has_memory {
+      fails :out_of_memory
     } else {
       succeeds
     }
@@ -124,6 +132,7 @@ pub fn Broker.sell(edit self, id: SaleId, sale: Sale, stand_time: Second?) -> Se
   if time < oldest_kept(@now) { fail Refusal.too_old }
   if time > @now + max_seconds_ahead { fail Refusal.in_the_future }
   if @ledger.lack_of_room(sale.item, @quotas) is some(reason) { fail reason }
+  if not has_memory { fail Refusal.out_of_memory }
 
   record = Record { id, sale, time }
   @ledger.add(record)

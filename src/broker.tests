@@ -9,7 +9,7 @@ fn receipt(number: Int) -> SaleId { SaleId { stand: "s1", receipt: "{number}" } 
 
 // Sells in the north concourse.
 fn Broker.ring_up(edit self, number: Int, item: Name, quantity: Quantity, time: Second? = none) {
-  _ = @sell(receipt(number), Sale { zone: "north", item, quantity }, time)
+  _ = @sell(receipt(number), Sale { zone: "north", item, quantity }, time, has_memory: true)
 }
 
 fn north(window: Window) -> Scope { Scope { area: :zone("north"), window } }
@@ -135,6 +135,14 @@ test "a full broker refuses new sales, but takes repeats and voids, and recovers
   broker.ring_up(3, "cap", 1)
 }
 
+test "without memory, a new sale is refused and a repeat is accepted" {
+  var broker = Broker.new(kickoff)
+  cap = Sale { zone: "north", item: "cap", quantity: 1 }
+  _ = broker.sell(receipt(1), cap, none, has_memory: true)
+  _ = broker.sell(receipt(1), cap, none, has_memory: false)
+  expect broker.sell(receipt(2), cap, none, has_memory: false) fails :out_of_memory
+}
+
 test "an item takes up room until its last sale is forgotten" {
   var broker = Broker.new(kickoff, Quotas { items: 1 })
   broker.ring_up(1, "cap", 1)
@@ -236,6 +244,7 @@ fn Trial.take_step(edit self, step: Step) -> Set<ClientId> {
         receipt(number),
         Sale { zone: zone.name, item: item.name, quantity },
         time,
+        has_memory: true,
       ) catch e {
         expect e == :conflict and not is_new
         Set()

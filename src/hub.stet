@@ -72,8 +72,9 @@ pub fn LiveBroker.new_client(edit self) -> ClientId {
   ClientId(@client_count)
 }
 
-pub fn LiveBroker.sell(edit self, id: SaleId, sale: Sale, time: Second?) fails Refusal {
-  wake(@broker.sell(id, sale, time))
+pub fn LiveBroker.sell(edit self, id: SaleId, sale: Sale, time: Second?, has_memory: Bool)
+    fails Refusal {
+  wake(@broker.sell(id, sale, time, has_memory))
 }
 
 pub fn LiveBroker.void(edit self, id: SaleId) fails Refusal { wake(@broker.void(id)) }

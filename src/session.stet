@@ -26,10 +26,7 @@ pub fn Session.run(edit self, command: Command) -> Text {
 
   match command {
     :time => return "OK {Hub.now()}"
-    :sell(id, sale, time) => {
-      check_memory()
-      Hub.sell(id, sale, time)
-    }
+    :sell(id, sale, time) => Hub.sell(id, sale, time, has_memory())
     :void(id) => Hub.void(id)
     :subscribe(name, scope, places) => @subscribe(name, scope, places)
     :unsubscribe(name) => {
@@ -48,7 +45,7 @@ fn Session.find(self, name: Name) -> Size? {
 fn Session.subscribe(edit self, name: Name, scope: Scope, places: Places) {
   if @find(name) is not none { fail Refusal.name_in_use }
   if @subscriptions.size >= max_subscriptions { fail Refusal.too_many_subscriptions }
-  check_memory()
+  if not has_memory() { fail Refusal.out_of_memory }
 
   subscription = Subscription { scope, subscriber: Subscriber { client: @client, name } }
   Hub.subscribe(scope, subscription.subscriber, places)
@@ -57,9 +54,7 @@ fn Session.subscribe(edit self, name: Name, scope: Scope, places: Places) {
 
 // The quotas may allow more than a small machine has room for. A sale that's ahead of the clock
 // takes little now, and much more when it enters the rankings.
-fn check_memory() {
-  if not config.has_memory_for_growth(Hub.memory_to_come()) { fail Refusal.out_of_memory }
-}
+fn has_memory() -> Bool { config.has_memory_for_growth(Hub.memory_to_come()) }
 
 pub fn Session.has_notices(self) -> Bool {
   @subscriptions.any(subscription => Hub.has_notice(subscription.scope, subscription.subscriber))
