@@ -271,6 +271,10 @@ pub fn Broker.set_time(edit self, now: Second) -> Set<ClientId> {
 pub fn Broker.totals_to_come(self) -> Int {
   claim 0 <= result <= @boards.size * @ledger.items().size()
 
+  // With the totals that the boards have, that's enough for each to have every item.
+  claim result + @boards.values().sum(board => board.tally.item_count())
+    >= @boards.size * @ledger.items().size()
+
   items = @ledger.item_count()
   var count = 0
   for _, board in @boards { count += max(items - board.tally.item_count(), 0) }

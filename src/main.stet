@@ -8,11 +8,13 @@ import cli
 import net
 import tasks
 import server/listener
+import ./broker { Broker }
 import ./hub { Hub }
 import ./talk
 
 // The broker takes a notice as delivered, so one that's taken and not sent would be lost for good.
 claim never uses Hub.take_notice except [talk.send_notices]
+claim never uses Broker.take_notice except [Hub.take_notice]
 
 data Options is cli.Cli {
   listen: net.Address,  // where stands and runners connect
