@@ -31,6 +31,8 @@ runner, as this one is. It sends the lines that are marked `>`.
 
 ## The protocol
 Each command is one line, and gets `OK` or `ERR reason`, in order. A refused one changes nothing.
+You can send many at once, but read the replies as you go, say after every thousand lines. The broker
+stops reading from a client whose socket is full.
 
 | Command | Meaning | Its own reasons for `ERR` |
 |-|-|-|
