@@ -74,10 +74,16 @@ pub fn LiveBroker.new_client(edit self) -> ClientId {
 
 pub fn LiveBroker.sell(edit self, id: SaleId, sale: Sale, time: Second?, has_memory: Bool)
     fails Refusal {
+  claim Broker.sell(_, id, sale, time, has_memory) called
+
   wake(@broker.sell(id, sale, time, has_memory))
 }
 
-pub fn LiveBroker.void(edit self, id: SaleId) fails Refusal { wake(@broker.void(id)) }
+pub fn LiveBroker.void(edit self, id: SaleId) fails Refusal {
+  claim Broker.void(_, id) called
+
+  wake(@broker.void(id))
+}
 
 pub fn LiveBroker.subscribe(edit self, scope: Scope, subscriber: Subscriber, places: Places)
     fails Refusal {
