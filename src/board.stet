@@ -1,6 +1,6 @@
 // One ranking's rolling totals, which all of its subscribers share, whatever places they follow.
 import ./notices { Change, Places, View, has_no_repeats, max_place }
-import ./sales { Name }
+import ./reports { Name }
 import ./tally { Tally, is_top, max_units }
 
 pub type ClientId = distinct Int

@@ -4,7 +4,7 @@ import ./board { Board, ClientId, Subscriber, wakes_enough }
 import ./ledger { Ledger, Record, units_in }
 import ./notices { Change, Places, View, applied, is_in_order, is_real, max_place }
 import ./quotas { Quotas }
-import ./sales { Refusal, Sale, SaleId, Second }
+import ./reports { Refusal, Report, ReportId, Second }
 import ./scopes { Area, Period, Scope, max_window }
 import ./tally { is_top, max_units }
 
@@ -70,15 +70,15 @@ pub fn Broker.new(now: Second, quotas: Quotas = Quotas {}) -> Broker { Broker { 
 
 // Counts a sale, unless it's a repeat of one that the broker already has. If its stand gives no
 // time, it happened now.
-pub fn Broker.sell(
+pub fn Broker.publish(
   edit self,
-  id: SaleId,
-  sale: Sale,
+  id: ReportId,
+  report: Report,
   stand_time: Second?,
   has_memory: Bool,
 ) -> Set<ClientId> {
   spec is_new = (old @ledger).find(id) is none
-  spec added = Record { id, sale, time: stand_time else old @now }
+  spec added = Record { id, report, time: stand_time else old @now }
 
   // A new sale is only refused for its time, a quota or lack of memory, and it's told which.
   claim if is_new {
@@ -90,7 +90,7 @@ pub fn Broker.sell(
       fails :in_the_future
     } else if (old @ledger).size() >= @quotas.sales {
       fails :too_many_sales
-    } else if not items.has(sale.item) and items.size() >= @quotas.items {
+    } else if not items.has(report.item) and items.size() >= @quotas.items {
       fails :too_many_items
     } else if not has_memory {
       fails :out_of_memory
@@ -102,7 +102,7 @@ pub fn Broker.sell(
   // **Repeats.** A remembered receipt is accepted for the same sale, even if that was voided or the
   // broker is full. With any other sale or time, it's a conflict.
   claim if (old @ledger).find(id) is some(earlier) {
-    is_repeat = earlier.sale == sale and earlier.time == (stand_time else earlier.time)
+    is_repeat = earlier.report == report and earlier.time == (stand_time else earlier.time)
     if is_repeat { succeeds } else { fails :conflict }
   }
 
@@ -115,7 +115,7 @@ pub fn Broker.sell(
   }
 
   claim if fails or not is_new { identical(self, old self) }
-  claim every other: SaleId {
+  claim every other: ReportId {
     other == id or @ledger.find(other) == (old @ledger).find(other)
   }
 
@@ -124,22 +124,22 @@ pub fn Broker.sell(
 
   if @ledger.find(id) is some(earlier) {
     is_same_time = stand_time is none or stand_time == earlier.time
-    if earlier.sale != sale or not is_same_time { fail Refusal.conflict }
+    if earlier.report != report or not is_same_time { fail Refusal.conflict }
     return Set()
   }
 
   time = stand_time else @now
   if time < oldest_kept(@now) { fail Refusal.too_old }
   if time > @now + max_seconds_ahead { fail Refusal.in_the_future }
-  if @ledger.lack_of_room(sale.item, @quotas) is some(reason) { fail reason }
+  if @ledger.lack_of_room(report.item, @quotas) is some(reason) { fail reason }
   if not has_memory { fail Refusal.out_of_memory }
 
-  record = Record { id, sale, time }
+  record = Record { id, report, time }
   @ledger.add(record)
   add_to_boards(edit @boards, @now, record, 1)
 }
 
-pub fn Broker.void(edit self, id: SaleId) -> Set<ClientId> {
+pub fn Broker.void(edit self, id: ReportId) -> Set<ClientId> {
   claim if (old @ledger).find(id) is none { fails :unknown_sale } else { succeeds }
   claim if fails or ((old @ledger).find(id) is some(sold) and sold.is_voided) {
     identical(self, old self)
@@ -162,7 +162,7 @@ pub fn Broker.void(edit self, id: SaleId) -> Set<ClientId> {
     }
   }
 
-  claim every other: SaleId {
+  claim every other: ReportId {
     other == id or @ledger.find(other) == (old @ledger).find(other)
   }
 
@@ -186,7 +186,7 @@ fn add_to_boards(
 ) -> Set<ClientId> {
   proved require not record.is_voided
   proved require every scope, board in boards {
-    0 <= total_after(board, scope, now, record, sign, record.sale.item) <= max_units
+    0 <= total_after(board, scope, now, record, sign, record.report.item) <= max_units
   }
 
   claim misses_nobody(old boards, boards, result)
@@ -202,8 +202,8 @@ fn add_to_boards(
     }
 
     spec before = board
-    if scope.area.has(record.sale.zone) and scope.period_at(now).has(record.time) {
-      board.add(record.sale.item, sign * record.sale.quantity, edit to_wake)
+    if scope.area.has(record.report.zone) and scope.period_at(now).has(record.time) {
+      board.add(record.report.item, sign * record.report.quantity, edit to_wake)
     }
 
     prove has_moved(before, board, scope, now, record, sign)
@@ -247,7 +247,7 @@ pub fn Broker.set_time(edit self, now: Second) -> Set<ClientId> {
   claim @now == now and misses_nobody(old @boards, @boards, result)
 
   // No sale is forgotten while a window could still count it. After that, its receipt is free.
-  claim every id: SaleId {
+  claim every id: ReportId {
     if (old @ledger).find(id) is some(record) and now - record.time < max_window {
       @ledger.find(id) == record
     } else {

@@ -1,15 +1,15 @@
-import ./model { PlainSale, Question, Runner }
+import ./model { PlainReport, Question, Runner }
 import ./protocol
-import ./sales { Name, Quantity }
+import ./reports { Name, Quantity }
 import ./scopes { Area, Window }
 
 const kickoff = 1_800_000_000
 
-fn receipt(number: Int) -> SaleId { SaleId { stand: "s1", receipt: "{number}" } }
+fn receipt(number: Int) -> ReportId { ReportId { stand: "s1", receipt: "{number}" } }
 
 // Sells in the north concourse.
 fn Broker.ring_up(edit self, number: Int, item: Name, quantity: Quantity, time: Second? = none) {
-  _ = @sell(receipt(number), Sale { zone: "north", item, quantity }, time, has_memory: true)
+  _ = @publish(receipt(number), Report { zone: "north", item, quantity }, time, has_memory: true)
 }
 
 fn north(window: Window) -> Scope { Scope { area: :zone("north"), window } }
@@ -137,10 +137,10 @@ test "a full broker refuses new sales, but takes repeats and voids, and recovers
 
 test "without memory, a new sale is refused and a repeat is accepted" {
   var broker = Broker.new(kickoff)
-  cap = Sale { zone: "north", item: "cap", quantity: 1 }
-  _ = broker.sell(receipt(1), cap, none, has_memory: true)
-  _ = broker.sell(receipt(1), cap, none, has_memory: false)
-  expect broker.sell(receipt(2), cap, none, has_memory: false) fails :out_of_memory
+  cap = Report { zone: "north", item: "cap", quantity: 1 }
+  _ = broker.publish(receipt(1), cap, none, has_memory: true)
+  _ = broker.publish(receipt(1), cap, none, has_memory: false)
+  expect broker.publish(receipt(2), cap, none, has_memory: false) fails :out_of_memory
 }
 
 test "an item takes up room until its last sale is forgotten" {
@@ -220,7 +220,7 @@ fn subscriber_of(slot: Slot) -> Subscriber { Subscriber { client: ClientId(slot)
 type Trial {
   broker: Broker = Broker.new(kickoff),
   runners: Map<Slot, Runner> = Map(),
-  sales: List<PlainSale> = [],  // the ones that haven't been voided
+  sales: List<PlainReport> = [],  // the ones that haven't been voided
   used_receipts: Set<Receipt> = Set(),
 }
 
@@ -231,7 +231,7 @@ fn Trial.take_step(edit self, step: Step) -> Set<ClientId> {
       time = @broker.now + offset
       is_new = @used_receipts.add(number)
       if is_new {
-        @sales.push(PlainSale {
+        @sales.push(PlainReport {
           receipt: "{number}",
           zone: zone.name,
           item: item.name,
@@ -240,9 +240,9 @@ fn Trial.take_step(edit self, step: Step) -> Set<ClientId> {
         })
       }
 
-      @broker.sell(
+      @broker.publish(
         receipt(number),
-        Sale { zone: zone.name, item: item.name, quantity },
+        Report { zone: zone.name, item: item.name, quantity },
         time,
         has_memory: true,
       ) catch e {

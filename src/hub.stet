@@ -8,7 +8,7 @@ import tasks
 import ./board { ClientId, Subscriber }
 import ./broker { Broker }
 import ./notices { Change, Places }
-import ./sales { Refusal, Sale, SaleId, Second }
+import ./reports { Refusal, Report, ReportId, Second }
 import ./scopes { Scope }
 
 const bytes_per_total = 320  // One with the longest name was measured at 250.
@@ -24,7 +24,7 @@ pub shared port Hub = LiveBroker {
   now,
   memory_to_come,
   new_client,
-  sell,
+  publish,
   void,
   subscribe,
   unsubscribe,
@@ -72,14 +72,14 @@ pub fn LiveBroker.new_client(edit self) -> ClientId {
   ClientId(@client_count)
 }
 
-pub fn LiveBroker.sell(edit self, id: SaleId, sale: Sale, time: Second?, has_memory: Bool)
+pub fn LiveBroker.publish(edit self, id: ReportId, report: Report, time: Second?, has_memory: Bool)
     fails Refusal {
-  claim Broker.sell(_, id, sale, time, has_memory) called
+  claim Broker.publish(_, id, report, time, has_memory) called
 
-  wake(@broker.sell(id, sale, time, has_memory))
+  wake(@broker.publish(id, report, time, has_memory))
 }
 
-pub fn LiveBroker.void(edit self, id: SaleId) fails Refusal {
+pub fn LiveBroker.void(edit self, id: ReportId) fails Refusal {
   claim Broker.void(_, id) called
 
   wake(@broker.void(id))

@@ -3,11 +3,11 @@ part proofs/ledger
 
 import sorted
 import ./quotas { Quotas, max_sales }
-import ./sales { Refusal, Sale, SaleId, Second, max_quantity }
+import ./reports { Refusal, Report, ReportId, Second, max_quantity }
 import ./scopes { Area, Period }
 
 // A voided sale is kept, so that it isn't counted if its stand sends it again.
-pub data Record { id: SaleId, sale: Sale, time: Second, is_voided: Bool = false }
+pub data Record { id: ReportId, report: Report, time: Second, is_voided: Bool = false }
 
 // A record's time, stand and receipt.
 type Position = (Int, Text, Text)
@@ -15,13 +15,13 @@ type Entry = sorted.Entry<Position, Record>
 
 pub type Ledger {
   by_time: sorted.SortedMap<Position, Record> = sorted.SortedMap.new(),
-  times: Map<SaleId, Second> = Map(),
+  times: Map<ReportId, Second> = Map(),
   records_by_item: Map<Text, Int> = Map(),  // how many records name each item
 }
   claim @by_time.is_valid() and @by_time.size <= max_sales
   claim every item: Text {
     (@records_by_item.get(item) else 0)
-      == @by_time.entries().count(entry => entry.value.sale.item == item)
+      == @by_time.entries().count(entry => entry.value.report.item == item)
   }
   claim every _, count in @records_by_item { count > 0 }
 
@@ -36,16 +36,16 @@ pub type Ledger {
 
 pub fn Ledger.new() -> Ledger { Ledger {} }
 
-fn position(id: SaleId, time: Second) -> Position { (time, id.stand, id.receipt) }
+fn position(id: ReportId, time: Second) -> Position { (time, id.stand, id.receipt) }
 
 // What one record adds to an item's total.
 pub spec fn units_in(record: Record, area: Area, period: Period, item: Text) -> Int {
-  is_counted = record.sale.item == item
+  is_counted = record.report.item == item
     and not record.is_voided
-    and (area is :stadium or area == :zone(record.sale.zone))
+    and (area is :stadium or area == :zone(record.report.zone))
     and period.start <= record.time < period.end
 
-  if is_counted { record.sale.quantity } else { 0 }
+  if is_counted { record.report.quantity } else { 0 }
 }
 
 // A fresh count of an item, which looks at every record. The claims about rankings rest on this.
@@ -76,21 +76,23 @@ pub fn Ledger.totals(self, area: Area, period: Period) -> Map<Text, Int> {
         == @sold(area, period, item)
     }
 
-    Record { sale, is_voided, .. } = entry.value
-    if not is_voided and area.has(sale.zone) { totals.get_or_insert(sale.item, 0) += sale.quantity }
+    Record { report, is_voided, .. } = entry.value
+    if not is_voided and area.has(report.zone) {
+      totals.get_or_insert(report.item, 0) += report.quantity
+    }
   }
 
   totals
 }
 
-pub fn Ledger.find(self, id: SaleId) -> read Record? {
+pub fn Ledger.find(self, id: ReportId) -> read Record? {
   @by_time.get(position(id, try @times.get(id)))
 }
 
 // The items that its records name, including those of voided sales.
 pub spec fn Ledger.items(self) -> SpecSet<Text> {
   claim every item: Text {
-    result.has(item) == any entry in @by_time.entries() { entry.value.sale.item == item }
+    result.has(item) == any entry in @by_time.entries() { entry.value.report.item == item }
   }
 
   SpecSet.of(@records_by_item.keys())
@@ -126,7 +128,7 @@ pub fn Ledger.add(edit self, record: Record) {
   }
 
   @times[record.id] = record.time
-  @records_by_item.increment(record.sale.item)
+  @records_by_item.increment(record.report.item)
   _ = @by_time.put(position(record.id, record.time), record)
 }
 
@@ -143,7 +145,7 @@ pub fn Ledger.void(edit self, record: Record) {
 
 // Drops the records from before `time`.
 pub fn Ledger.forget_before(edit self, time: Int) {
-  claim every id: SaleId {
+  claim every id: ReportId {
     @find(id)
       == if (old self).find(id) is some(record) and record.time >= time { record } else { none }
   }
@@ -159,13 +161,13 @@ pub fn Ledger.forget_before(edit self, time: Int) {
   while @by_time.first() is some(oldest) and oldest.value.time < time {
     invariant @by_time.size <= (old @by_time).size
     invariant @records_by_item.size <= (old @records_by_item).size
-    invariant every id: SaleId {
+    invariant every id: ReportId {
       @find(id) == (old self).find(id)
         or (@find(id) is none and (old self).find(id) is some(record) and record.time < time)
     }
 
     @times.swap_remove(oldest.value.id)
-    item = oldest.value.sale.item
+    item = oldest.value.report.item
     @records_by_item[item] -= 1
     if @records_by_item[item] == 0 { @records_by_item.swap_remove(item) }
     _ = @by_time.pop_first()

@@ -1,7 +1,7 @@
-import ./sales { Name, Quantity }
+import ./reports { Name, Quantity }
 
 fn record(receipt: Name, zone: Name, item: Name, quantity: Quantity, time: Second) -> Record {
-  Record { id: SaleId { stand: "s1", receipt }, sale: Sale { zone, item, quantity }, time }
+  Record { id: ReportId { stand: "s1", receipt }, report: Report { zone, item, quantity }, time }
 }
 
 fn sample() -> Ledger {

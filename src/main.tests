@@ -3,7 +3,7 @@ import tasks
 import server/scenarios {
   checkpoint, close, kill, move_clock, send_sigterm, start, wait, write_bytes, write_bytes_until,
 }
-import ./model { PlainSale, Question, Runner }
+import ./model { PlainReport, Question, Runner }
 
 with scenarios
 
@@ -148,14 +148,14 @@ test "whatever the order of stands and runners, each runner ends up with the sam
 test "a runner that stops reading holds up nobody, and catches up when it reads again" {
   with_server(() => {
     _ = send("slow", "SUB top north 600 1-100\n")
-    var heard = send("quick", "SUB top north 600 1-1\n"), sales = List<PlainSale>()
+    var heard = send("quick", "SUB top north 600 1-1\n"), sales = List<PlainReport>()
     now = broker_time()
 
     // Each sale moves every item, so the slow runner's socket soon fills.
     for n in 1..=80 {
       item = "{n}".pad_start(60, 'x')
       expect send("stand", "SALE s1 {n} north {item} {n}\n") == "OK\n"
-      sales.push(PlainSale { receipt: "{n}", zone: "north", item, quantity: n, time: now })
+      sales.push(PlainReport { receipt: "{n}", zone: "north", item, quantity: n, time: now })
     }
 
     heard += receive("quick")

@@ -1,10 +1,10 @@
 // A slow and plain version of SPEC.md for tests to compare with. It shares no code with the broker.
 
-pub data PlainSale { receipt: Text, zone: Text, item: Text, quantity: Int, time: Int }
+pub data PlainReport { receipt: Text, zone: Text, item: Text, quantity: Int, time: Int }
 pub data Question { zone: Text, window: Int, first: Int, last: Int }
 
 // Returns the items in the question's places, each as "place item".
-pub fn fresh_count(sales: [PlainSale], question: Question, now: Int) -> List<Text> {
+pub fn fresh_count(sales: [PlainReport], question: Question, now: Int) -> List<Text> {
   var units = Map<Text, Int>()
   for sale in sales {
     age = now - sale.time

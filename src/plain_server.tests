@@ -1,6 +1,6 @@
 // README.md's protocol, written slowly and plainly: lines go in, and lines come out. It shares no
 // code with the broker, and has no quotas.
-import ./model { PlainSale, Question, Runner }
+import ./model { PlainReport, Question, Runner }
 
 const six_hours = 21_600
 
@@ -8,7 +8,7 @@ data Subscription { client: Int, name: Text, question: Question, runner: Runner 
 
 pub type PlainServer {
   now: Int,
-  sales: List<PlainSale> = [],  // Each receipt here begins with its stand.
+  sales: List<PlainReport> = [],  // Each receipt here begins with its stand.
   voided: List<Text> = [],
   subscriptions: List<Subscription> = [],
 }
@@ -54,7 +54,7 @@ fn PlainServer.sell(
 ) -> Text {
   quantity = number_up_to(1_000_000, units) else return "ERR bad_arguments"
   if @sales.first_where(sale => sale.receipt == receipt) is some(earlier) {
-    again = PlainSale { receipt, zone, item, quantity, time: stand_time else earlier.time }
+    again = PlainReport { receipt, zone, item, quantity, time: stand_time else earlier.time }
     return if again == earlier { "OK" } else { "ERR conflict" }
   }
 
@@ -62,7 +62,7 @@ fn PlainServer.sell(
   if @now - time >= six_hours { return "ERR too_old" }
   if time - @now > 60 { return "ERR in_the_future" }
   @voided.retain(forgotten => forgotten != receipt)
-  @sales.push(PlainSale { receipt, zone, item, quantity, time })
+  @sales.push(PlainReport { receipt, zone, item, quantity, time })
   "OK"
 }
 

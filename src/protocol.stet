@@ -1,14 +1,14 @@
 // The lines that clients send, and the notices that they get. README.md describes them.
 import ./notices { Change, Place, Places }
-import ./sales { Name, Quantity, Sale, SaleId, Second }
+import ./reports { Name, Quantity, Report, ReportId, Second }
 import ./scopes { Area, Scope, Window }
 
 pub const max_line_size = 512
 
 pub type Command =
   | time
-  | sell(id: SaleId, sale: Sale, time: Second?)
-  | void(id: SaleId)
+  | publish(id: ReportId, report: Report, time: Second?)
+  | void(id: ReportId)
   | subscribe(name: Name, scope: Scope, places: Places)
   | unsubscribe(name: Name)
 
@@ -22,7 +22,7 @@ pub fn parse(line: [u8]) -> Command {
   arguments = words[1..]
   command = match verb {
     "TIME" => parse_time(arguments)
-    "SALE" => parse_sale(arguments)
+    "SALE" => parse_report(arguments)
     "VOID" => parse_void(arguments)
     "SUB" => parse_subscription(arguments)
     "UNSUB" => parse_unsubscription(arguments)
@@ -36,7 +36,7 @@ fn parse_time(arguments: [Str]) -> Command? {
   if arguments.is_empty() { :time } else { none }
 }
 
-fn parse_sale(arguments: [Str]) -> Command? {
+fn parse_report(arguments: [Str]) -> Command? {
   [stand, receipt, zone, item, quantity, ..] = arguments else return none
   time: Second? = match arguments[5..] {
     [] => none
@@ -44,13 +44,13 @@ fn parse_sale(arguments: [Str]) -> Command? {
     else => return none
   }
 
-  sale = Sale {
+  report = Report {
     zone: try Name.of(zone),
     item: try Name.of(item),
     quantity: try Quantity.of(try quantity.parse_digits(10)),
   }
 
-  :sell(try parse_id(stand, receipt), sale, time)
+  :publish(try parse_id(stand, receipt), report, time)
 }
 
 fn parse_void(arguments: [Str]) -> Command? {
@@ -58,8 +58,8 @@ fn parse_void(arguments: [Str]) -> Command? {
   :void(try parse_id(stand, receipt))
 }
 
-fn parse_id(stand: Str, receipt: Str) -> SaleId? {
-  SaleId { stand: try Name.of(stand), receipt: try Name.of(receipt) }
+fn parse_id(stand: Str, receipt: Str) -> ReportId? {
+  ReportId { stand: try Name.of(stand), receipt: try Name.of(receipt) }
 }
 
 fn parse_subscription(arguments: [Str]) -> Command? {

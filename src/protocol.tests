@@ -1,8 +1,8 @@
 test "a sale is read, however its words are spaced" {
   expect parse(each("SALE s1 r-1 north Shirt_9.L 2", " SALE  s1\tr-1 north Shirt_9.L 02 "))
-    == :sell(
-      SaleId { stand: "s1", receipt: "r-1" },
-      Sale { zone: "north", item: "Shirt_9.L", quantity: 2 },
+    == :publish(
+      ReportId { stand: "s1", receipt: "r-1" },
+      Report { zone: "north", item: "Shirt_9.L", quantity: 2 },
       none,
     )
 }
@@ -22,13 +22,13 @@ test "a name is up to 64 plain characters" {
   expect parse("SALE s r north {bad} 1") fails :bad_arguments
 }
 
-expect parse("SALE s r north cap 1 1800000000") is :sell(_, _, some(1_800_000_000))
+expect parse("SALE s r north cap 1 1800000000") is :publish(_, _, some(1_800_000_000))
 expect parse("SALE s r north cap 1 -5") fails :bad_arguments
 expect parse("SALE s r north cap 1 9223372036854775807") fails :bad_arguments
 expect parse("SALE s r north cap 1 5 5") fails :bad_arguments
 expect parse("TIME") == :time
 expect parse("TIME now") fails :bad_arguments
-expect parse("VOID s1 r1") == :void(SaleId { stand: "s1", receipt: "r1" })
+expect parse("VOID s1 r1") == :void(ReportId { stand: "s1", receipt: "r1" })
 expect parse("VOID s1") fails :bad_arguments
 expect parse("VOID s1 r1 cap") fails :bad_arguments
 expect parse("SALE s r north cap") fails :bad_arguments

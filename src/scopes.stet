@@ -1,5 +1,5 @@
 // Which sales a ranking counts.
-import ./sales { Name, Second }
+import ./reports { Name, Second }
 
 pub const max_window = 6 * 60 * 60  // in seconds, and enough for a whole match day
 

@@ -5,7 +5,7 @@ import ./hub { Hub }
 import ./notices { Places }
 import ./protocol { Command }
 import ./quotas { max_subscriptions }
-import ./sales { Name, Refusal }
+import ./reports { Name, Refusal }
 import ./scopes { Scope }
 
 // However the connection ends, even in a panic, its subscriptions are dropped and leave the hub.
@@ -21,12 +21,12 @@ pub fn Session.has_subscriptions(self) -> Bool { not @subscriptions.is_empty() }
 // Returns the reply.
 pub fn Session.run(edit self, command: Command) -> Text {
   // Only the broker knows whether a receipt has been counted, so nothing here may answer for it.
-  claim if command is :sell(id, sale, time) { Hub.sell(id, sale, time) called }
+  claim if command is :publish(id, report, time) { Hub.publish(id, report, time) called }
   claim if command is :void(id) { Hub.void(id) called }
 
   match command {
     :time => return "OK {Hub.now()}"
-    :sell(id, sale, time) => Hub.sell(id, sale, time, has_memory())
+    :publish(id, report, time) => Hub.publish(id, report, time, has_memory())
     :void(id) => Hub.void(id)
     :subscribe(name, scope, places) => @subscribe(name, scope, places)
     :unsubscribe(name) => {

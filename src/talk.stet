@@ -7,7 +7,7 @@ import tasks
 import server/listener
 import ./hub { Hub }
 import ./protocol { BadLine }
-import ./sales { Refusal }
+import ./reports { Refusal }
 import ./session { Session }
 
 const idle_timeout = 1h  // A stand may sell nothing for a whole half.

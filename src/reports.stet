@@ -1,4 +1,4 @@
-// What a sale is, and the words that the rest of the broker uses for one.
+// What a stand reports, and the words that the rest of the broker uses for one.
 
 const max_name_size = 64
 pub const max_quantity = 1_000_000
@@ -14,8 +14,8 @@ pub type Quantity = Int where 1 <= it <= max_quantity
 pub type Second = Int where -(1 << 40) <= it <= 1 << 40
 
 // Each stand numbers its own receipts.
-pub data SaleId { stand: Name, receipt: Name }
-pub data Sale { zone: Name, item: Name, quantity: Quantity }
+pub data ReportId { stand: Name, receipt: Name }
+pub data Report { zone: Name, item: Name, quantity: Quantity }
 
 fn is_name(text: Str) -> Bool {
   1 <= text.size <= max_name_size and text.bytes.all(byte => name_characters.has(byte))
