@@ -68,7 +68,7 @@ pub fn Broker.new(now: Second, quotas: Quotas = Quotas {}) -> Broker { Broker { 
 
 // ## Stands
 
-// Counts a sale, unless it's a repeat of one that the broker already has. If its stand gives no
+// Records a report, unless it's a repeat of one that the broker already has. If its stand gives no
 // time, it happened now.
 pub fn Broker.publish(
   edit self,
@@ -80,7 +80,7 @@ pub fn Broker.publish(
   spec is_new = (old @ledger).find(id) is none
   spec added = Record { id, report, time: stand_time else old @now }
 
-  // A new sale is only refused for its time, a quota or lack of memory, and it's told which.
+  // A new report is only refused for its time, a quota or lack of memory, and it's told which.
   claim if is_new {
     age = old @now - added.time
     items = (old @ledger).items()
@@ -99,14 +99,15 @@ pub fn Broker.publish(
     }
   }
 
-  // **Repeats.** A remembered receipt is accepted for the same sale, even if that was voided or the
-  // broker is full. With any other sale or time, it's a conflict.
+  // **Repeats.** A remembered receipt is accepted for the same report, even if that was voided or
+  // the broker is full. With any other report or time, it's a conflict.
   claim if (old @ledger).find(id) is some(earlier) {
     is_repeat = earlier.report == report and earlier.time == (stand_time else earlier.time)
     if is_repeat { succeeds } else { fails :conflict }
   }
 
-  // **Once only.** A new sale adds its units and is remembered. Anything else changes nothing.
+  // **Once only.** A new report is remembered, and a sale adds its units. Anything else changes
+  // nothing.
   claim if succeeds and is_new {
     @ledger.find(id) == added and every area: Area, period: Period, item: Text {
       @ledger.sold(area, period, item)
@@ -202,8 +203,9 @@ fn add_to_boards(
     }
 
     spec before = board
-    if scope.area.has(record.report.zone) and scope.period_at(now).has(record.time) {
-      board.add(record.report.item, sign * record.report.quantity, edit to_wake)
+    Report { kind, zone, item, quantity } = record.report
+    if kind is :sale and scope.area.has(zone) and scope.period_at(now).has(record.time) {
+      board.add(item, sign * quantity, edit to_wake)
     }
 
     prove has_moved(before, board, scope, now, record, sign)
@@ -246,7 +248,7 @@ fn oldest_kept(now: Second) -> Int { now - max_window + 1 }
 pub fn Broker.set_time(edit self, now: Second) -> Set<ClientId> {
   claim @now == now and misses_nobody(old @boards, @boards, result)
 
-  // No sale is forgotten while a window could still count it. After that, its receipt is free.
+  // No report is forgotten while a window could still count it. After that, its receipt is free.
   claim every id: ReportId {
     if (old @ledger).find(id) is some(record) and now - record.time < max_window {
       @ledger.find(id) == record

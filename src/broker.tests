@@ -1,6 +1,6 @@
 import ./model { PlainReport, Question, Runner }
 import ./protocol
-import ./reports { Name, Quantity }
+import ./reports { Kind, Name, Quantity }
 import ./scopes { Area, Window }
 
 const kickoff = 1_800_000_000
@@ -9,7 +9,12 @@ fn receipt(number: Int) -> ReportId { ReportId { stand: "s1", receipt: "{number}
 
 // Sells in the north concourse.
 fn Broker.ring_up(edit self, number: Int, item: Name, quantity: Quantity, time: Second? = none) {
-  _ = @publish(receipt(number), Report { zone: "north", item, quantity }, time, has_memory: true)
+  _ = @publish(
+    receipt(number),
+    Report { kind: :sale, zone: "north", item, quantity },
+    time,
+    has_memory: true,
+  )
 }
 
 fn north(window: Window) -> Scope { Scope { area: :zone("north"), window } }
@@ -137,10 +142,25 @@ test "a full broker refuses new sales, but takes repeats and voids, and recovers
 
 test "without memory, a new sale is refused and a repeat is accepted" {
   var broker = Broker.new(kickoff)
-  cap = Report { zone: "north", item: "cap", quantity: 1 }
+  cap = Report { kind: :sale, zone: "north", item: "cap", quantity: 1 }
   _ = broker.publish(receipt(1), cap, none, has_memory: true)
   _ = broker.publish(receipt(1), cap, none, has_memory: false)
   expect broker.publish(receipt(2), cap, none, has_memory: false) fails :out_of_memory
+}
+
+test "counts and deliveries share the quotas with sales" {
+  kind = each(Kind.count, Kind.delivery)
+  cap = Report { kind, zone: "north", item: "cap", quantity: 1 }
+  var broker = Broker.new(kickoff, Quotas { sales: 2, items: 1 })
+  _ = broker.publish(receipt(1), cap, none, has_memory: true)
+  expect broker.ring_up(2, "mug", 1) fails :too_many_items
+  expect broker.publish(receipt(2), Report { ..cap, item: "mug" }, none, true) fails :too_many_items
+  expect broker.publish(receipt(2), cap, none, has_memory: false) fails :out_of_memory
+
+  broker.ring_up(2, "cap", 1)
+  expect broker.ring_up(3, "cap", 1) fails :too_many_sales
+  expect broker.publish(receipt(3), cap, none, has_memory: true) fails :too_many_sales
+  _ = broker.publish(receipt(1), cap, none, has_memory: false)
 }
 
 test "an item takes up room until its last sale is forgotten" {
@@ -242,7 +262,7 @@ fn Trial.take_step(edit self, step: Step) -> Set<ClientId> {
 
       @broker.publish(
         receipt(number),
-        Report { zone: zone.name, item: item.name, quantity },
+        Report { kind: :sale, zone: zone.name, item: item.name, quantity },
         time,
         has_memory: true,
       ) catch e {

@@ -18,9 +18,10 @@ type Receipt = Int where 0 <= it < 4
 type Zone = north | south
 type Item = cap | mug | pin | scarf
 type Few = Int where 1 <= it <= 3
+type FewOrNone = Int where 0 <= it <= 5
 type SubscriptionName = top | rest | extra
 
-// How far a sale's time is from the broker's, or how far the clock is moved.
+// How far a report's time is from the broker's, or how far the clock is moved.
 table Offset    | seconds: Int {
   too_long_ago  | -21_600
   long_ago      | -21_599
@@ -54,7 +55,9 @@ table Mistake | line: Str {
 
 type Line =
   | sale(Stand, Receipt, Zone, Item, Few, Offset?)
-  | repeat_last_sale
+  | count(Stand, Receipt, Zone, Item, FewOrNone, Offset?)
+  | delivery(Stand, Receipt, Zone, Item, FewOrNone, Offset?)
+  | repeat_last_report
   | void(Stand, Receipt)
   | subscribe(SubscriptionName, Interest)
   | unsubscribe(SubscriptionName)
@@ -71,22 +74,29 @@ type Step =
 
 // ## Taking a step
 
-type Conversation { plain: PlainServer, now: Int, last_sale: Text = "SALE s1 0 north cap 1" }
+type Conversation { plain: PlainServer, now: Int, last_report: Text = "SALE s1 0 north cap 1" }
 
 fn Conversation.text_of(edit self, line: Line) -> Text {
   match line {
-    :sale(stand, receipt, zone, item, quantity, offset) => {
-      @last_sale = "SALE {stand.name} {receipt} {zone.name} {item.name} {quantity}"
-      if offset is some(given) { @last_sale.add(" {@now + given.seconds}") }
-      @last_sale
-    }
-    :repeat_last_sale => @last_sale
+    :sale(stand, receipt, zone, item, quantity, offset) =>
+      @report("SALE {stand.name} {receipt} {zone.name} {item.name} {quantity}", offset)
+    :count(stand, receipt, zone, item, quantity, offset) =>
+      @report("COUNT {stand.name} {receipt} {zone.name} {item.name} {quantity}", offset)
+    :delivery(stand, receipt, zone, item, quantity, offset) =>
+      @report("DELIVER {stand.name} {receipt} {zone.name} {item.name} {quantity}", offset)
+    :repeat_last_report => @last_report
     :void(stand, receipt) => "VOID {stand.name} {receipt}"
     :subscribe(name, interest) => "SUB {name.name} {interest.words}"
     :unsubscribe(name) => "UNSUB {name.name}"
     :time => "TIME"
     :mistake(mistake) => mistake.line
   }
+}
+
+fn Conversation.report(edit self, words: Str, offset: Offset?) -> Text {
+  @last_report = words
+  if offset is some(given) { @last_report.add(" {@now + given.seconds}") }
+  @last_report
 }
 
 fn Conversation.take_step(edit self, step: Step) {

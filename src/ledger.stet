@@ -1,4 +1,4 @@
-// The sales that the broker remembers, in order of time. Every ranking is counted from these.
+// The reports that the broker remembers, in order of time. Every ranking is counted from these.
 part proofs/ledger
 
 import sorted
@@ -6,7 +6,7 @@ import ./quotas { Quotas, max_sales }
 import ./reports { Refusal, Report, ReportId, Second, max_quantity }
 import ./scopes { Area, Period }
 
-// A voided sale is kept, so that it isn't counted if its stand sends it again.
+// A voided report is kept, so that it isn't counted if its stand sends it again.
 pub data Record { id: ReportId, report: Report, time: Second, is_voided: Bool = false }
 
 // A record's time, stand and receipt.
@@ -25,7 +25,7 @@ pub type Ledger {
   }
   claim every _, count in @records_by_item { count > 0 }
 
-  // The two maps list the same sales, so no receipt is in the ledger twice.
+  // The two maps list the same reports, so no receipt is in the ledger twice.
   claim every id, time in @times {
     @by_time.get(position(id, time)) is some(record) and record.id == id and record.time == time
   }
@@ -38,9 +38,10 @@ pub fn Ledger.new() -> Ledger { Ledger {} }
 
 fn position(id: ReportId, time: Second) -> Position { (time, id.stand, id.receipt) }
 
-// What one record adds to an item's total.
+// What one record adds to an item's units sold.
 pub spec fn units_in(record: Record, area: Area, period: Period, item: Text) -> Int {
-  is_counted = record.report.item == item
+  is_counted = record.report.kind is :sale
+    and record.report.item == item
     and not record.is_voided
     and (area is :stadium or area == :zone(record.report.zone))
     and period.start <= record.time < period.end
@@ -77,7 +78,7 @@ pub fn Ledger.totals(self, area: Area, period: Period) -> Map<Text, Int> {
     }
 
     Record { report, is_voided, .. } = entry.value
-    if not is_voided and area.has(report.zone) {
+    if report.kind is :sale and not is_voided and area.has(report.zone) {
       totals.get_or_insert(report.item, 0) += report.quantity
     }
   }
@@ -89,7 +90,7 @@ pub fn Ledger.find(self, id: ReportId) -> read Record? {
   @by_time.get(position(id, try @times.get(id)))
 }
 
-// The items that its records name, including those of voided sales.
+// The items that its records name, including those of voided reports.
 pub spec fn Ledger.items(self) -> SpecSet<Text> {
   claim every item: Text {
     result.has(item) == any entry in @by_time.entries() { entry.value.report.item == item }
@@ -104,7 +105,7 @@ pub fn Ledger.item_count(self) -> Size {
   @records_by_item.size
 }
 
-// Returns the reason why there's no room for another sale of this item, if there is one.
+// Returns the reason why there's no room for another report of this item, if there is one.
 pub fn Ledger.lack_of_room(self, item: Text, quotas: Quotas) -> Refusal? {
   claim if result is none { @size() < max_sales }
 

@@ -1,7 +1,11 @@
 import ./reports { Name, Quantity }
 
 fn record(receipt: Name, zone: Name, item: Name, quantity: Quantity, time: Second) -> Record {
-  Record { id: ReportId { stand: "s1", receipt }, report: Report { zone, item, quantity }, time }
+  Record {
+    id: ReportId { stand: "s1", receipt },
+    report: Report { kind: :sale, zone, item, quantity },
+    time,
+  }
 }
 
 fn sample() -> Ledger {

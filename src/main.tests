@@ -43,6 +43,17 @@ test "a receipt can be sent again, but not used for a different sale" {
   })
 }
 
+test "a receipt that's used with another verb is a conflict" {
+  with_server(() => {
+    first = each("SALE", "COUNT", "DELIVER")
+    expect send("stand", "{first} s1 1 north cap 2\n") == "OK\n"
+    for verb in ["SALE", "COUNT", "DELIVER"] {
+      expect send("stand", "{verb} s1 1 north cap 2\n")
+        == if verb == first { "OK\n" } else { "ERR conflict\n" }
+    }
+  })
+}
+
 test "when clients race to use a receipt, one of them gets it" {
   with_server(() => {
     replies = simulate(
@@ -91,6 +102,15 @@ test "after a goal, a shirt takes the lead, and each runner hears only of its ow
     _ = send("stand", "VOID s1 3\n")
     expect receive("ann") == "NOTICE top depart:shirt-9:1 move:scarf:2:1 arrive:cap:2\n"
     expect receive("cy") == "NOTICE next depart:cap:3 arrive:shirt-9:3\n"
+  })
+}
+
+test "counts, deliveries and their voids leave the best sellers alone" {
+  with_server(() => {
+    _ = send("stand", "SALE s1 1 north cap 2\nCOUNT s1 2 north pin 9\nDELIVER s1 3 north hat 9\n")
+    expect send("ann", "SUB top north 600 1-5\n") == "OK\nNOTICE top arrive:cap:1\n"
+    expect send("ann", "COUNT s1 4 north cap 0\nDELIVER s1 5 north mug 9\nVOID s1 2\nVOID s1 5\n")
+      == "OK\n".repeat(4)
   })
 }
 

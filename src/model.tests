@@ -1,12 +1,20 @@
 // A slow and plain version of SPEC.md for tests to compare with. It shares no code with the broker.
 
-pub data PlainReport { receipt: Text, zone: Text, item: Text, quantity: Int, time: Int }
+pub data PlainReport {
+  verb: Text = "SALE",
+  receipt: Text,
+  zone: Text,
+  item: Text,
+  quantity: Int,
+  time: Int,
+}
+
 pub data Question { zone: Text, window: Int, first: Int, last: Int }
 
 // Returns the items in the question's places, each as "place item".
-pub fn fresh_count(sales: [PlainReport], question: Question, now: Int) -> List<Text> {
+pub fn fresh_count(reports: [PlainReport], question: Question, now: Int) -> List<Text> {
   var units = Map<Text, Int>()
-  for sale in sales {
+  for sale in reports.filter(report => report.verb == "SALE") {
     age = now - sale.time
     if 0 <= age < question.window and (question.zone == "*" or question.zone == sale.zone) {
       units.get_or_insert(sale.item, 0) += sale.quantity

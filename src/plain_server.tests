@@ -8,7 +8,7 @@ data Subscription { client: Int, name: Text, question: Question, runner: Runner 
 
 pub type PlainServer {
   now: Int,
-  sales: List<PlainReport> = [],  // Each receipt here begins with its stand.
+  reports: List<PlainReport> = [],  // Each receipt here begins with its stand.
   voided: List<Text> = [],
   subscriptions: List<Subscription> = [],
 }
@@ -17,7 +17,7 @@ pub fn PlainServer.new(now: Int) -> PlainServer { PlainServer { now } }
 
 pub fn PlainServer.set_time(edit self, now: Int) {
   @now = now
-  @sales.retain(sale => now - sale.time < six_hours)
+  @reports.retain(report => now - report.time < six_hours)
 }
 
 pub fn PlainServer.disconnect(edit self, client: Int) {
@@ -30,31 +30,37 @@ pub fn PlainServer.reply_to(edit self, client: Int, line: Str) -> Text {
   words = line.words().list()
   reply = match words {
     ["TIME"] => "OK {@now}"
-    ["SALE", stand, receipt, zone, item, quantity] =>
-      @sell("{stand} {receipt}", zone, item, quantity, none)
-    ["SALE", stand, receipt, zone, item, quantity, time] =>
-      @sell("{stand} {receipt}", zone, item, quantity, time.to_int())
+    ["SALE" | "COUNT" | "DELIVER", stand, receipt, zone, item, quantity] =>
+      @publish(words[0], "{stand} {receipt}", zone, item, quantity, none)
+    ["SALE" | "COUNT" | "DELIVER", stand, receipt, zone, item, quantity, time] =>
+      @publish(words[0], "{stand} {receipt}", zone, item, quantity, time.to_int())
     ["VOID", stand, receipt] => @void("{stand} {receipt}")
     ["SUB", name, zone, window, places] => @subscribe(client, name, zone, window, places)
     ["UNSUB", name] => @unsubscribe(client, name)
-    ["TIME" | "SALE" | "VOID" | "SUB" | "UNSUB", ..] => "ERR bad_arguments"
+    ["TIME" | "SALE" | "COUNT" | "DELIVER" | "VOID" | "SUB" | "UNSUB", ..] => "ERR bad_arguments"
     else => "ERR unknown_command"
   }
 
   "{reply}\n"
 }
 
-fn PlainServer.sell(
+fn PlainServer.publish(
   edit self,
+  verb: Str,
   receipt: Text,
   zone: Str,
   item: Str,
   units: Str,
   stand_time: Int?,
 ) -> Text {
-  quantity = number_up_to(1_000_000, units) else return "ERR bad_arguments"
-  if @sales.first_where(sale => sale.receipt == receipt) is some(earlier) {
-    again = PlainReport { receipt, zone, item, quantity, time: stand_time else earlier.time }
+  quantity = (if verb == "COUNT" and units == "0" {
+    some(0)
+  } else {
+    number_up_to(1_000_000, units)
+  }) else return "ERR bad_arguments"
+
+  if @reports.first_where(report => report.receipt == receipt) is some(earlier) {
+    again = PlainReport { verb, receipt, zone, item, quantity, time: stand_time else earlier.time }
     return if again == earlier { "OK" } else { "ERR conflict" }
   }
 
@@ -62,12 +68,12 @@ fn PlainServer.sell(
   if @now - time >= six_hours { return "ERR too_old" }
   if time - @now > 60 { return "ERR in_the_future" }
   @voided.retain(forgotten => forgotten != receipt)
-  @sales.push(PlainReport { receipt, zone, item, quantity, time })
+  @reports.push(PlainReport { verb, receipt, zone, item, quantity, time })
   "OK"
 }
 
 fn PlainServer.void(edit self, receipt: Text) -> Text {
-  if not @sales.any(sale => sale.receipt == receipt) { return "ERR unknown_sale" }
+  if not @reports.any(report => report.receipt == receipt) { return "ERR unknown_sale" }
   @voided.push(receipt)
   "OK"
 }
@@ -108,9 +114,9 @@ fn number_up_to(limit: Int, text: Str) -> Int? {
 // ## Notices
 
 // Returns the notices that are due to a client, and takes them as heard. They depend on nothing
-// but the sales, the time and that client's own subscriptions.
+// but the reports, the time and that client's own subscriptions.
 pub fn PlainServer.take_notices(edit self, client: Int) -> Text {
-  counted = @sales.filter(sale => not @voided.has(sale.receipt))
+  counted = @reports.filter(report => not @voided.has(report.receipt))
   var lines = ""
   for subscription in @subscriptions.filter(each_one => each_one.client == client) {
     before = subscription.runner.ranking()

@@ -1,6 +1,6 @@
 // The lines that clients send, and the notices that they get. README.md describes them.
 import ./notices { Change, Place, Places }
-import ./reports { Name, Quantity, Report, ReportId, Second }
+import ./reports { Kind, Name, Quantity, Report, ReportId, Second }
 import ./scopes { Area, Scope, Window }
 
 pub const max_line_size = 512
@@ -22,7 +22,9 @@ pub fn parse(line: [u8]) -> Command {
   arguments = words[1..]
   command = match verb {
     "TIME" => parse_time(arguments)
-    "SALE" => parse_report(arguments)
+    "SALE" => parse_report(:sale, arguments)
+    "COUNT" => parse_report(:count, arguments)
+    "DELIVER" => parse_report(:delivery, arguments)
     "VOID" => parse_void(arguments)
     "SUB" => parse_subscription(arguments)
     "UNSUB" => parse_unsubscription(arguments)
@@ -36,20 +38,17 @@ fn parse_time(arguments: [Str]) -> Command? {
   if arguments.is_empty() { :time } else { none }
 }
 
-fn parse_report(arguments: [Str]) -> Command? {
-  [stand, receipt, zone, item, quantity, ..] = arguments else return none
+fn parse_report(kind: Kind, arguments: [Str]) -> Command? {
+  [stand, receipt, zone, item, units, ..] = arguments else return none
   time: Second? = match arguments[5..] {
     [] => none
     [seconds] => some(try Second.of(try seconds.parse_digits(10)))
     else => return none
   }
 
-  report = Report {
-    zone: try Name.of(zone),
-    item: try Name.of(item),
-    quantity: try Quantity.of(try quantity.parse_digits(10)),
-  }
-
+  quantity = try Quantity.of(try units.parse_digits(10))
+  if quantity == 0 and kind is not :count { return none }
+  report = Report { kind, zone: try Name.of(zone), item: try Name.of(item), quantity }
   :publish(try parse_id(stand, receipt), report, time)
 }
 

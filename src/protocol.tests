@@ -2,7 +2,7 @@ test "a sale is read, however its words are spaced" {
   expect parse(each("SALE s1 r-1 north Shirt_9.L 2", " SALE  s1\tr-1 north Shirt_9.L 02 "))
     == :publish(
       ReportId { stand: "s1", receipt: "r-1" },
-      Report { zone: "north", item: "Shirt_9.L", quantity: 2 },
+      Report { kind: :sale, zone: "north", item: "Shirt_9.L", quantity: 2 },
       none,
     )
 }
@@ -11,6 +11,19 @@ test "a quantity runs from one to a million" {
   _ = parse("SALE s r north cap {each(1, 1_000_000)}")
   bad = each("0", "-1", "+1", "1.5", "1000001", "99999999999999999999", "two")
   expect parse("SALE s r north cap {bad}") fails :bad_arguments
+}
+
+test "only a count can be of nothing" {
+  for (verb, kind, least) in [("COUNT", Kind.count, 0), ("DELIVER", Kind.delivery, 1)] {
+    for quantity in [least, 1_000_000] {
+      expect parse("{verb} s r north cap {quantity} 99") is :publish(_, report, some(99))
+        and report == Report { kind, zone: "north", item: "cap", quantity }
+    }
+
+    expect parse("{verb} s r north cap {least - 1}") fails :bad_arguments
+    expect parse("{verb} s r north cap 1000001") fails :bad_arguments
+    expect parse("{verb} s r * cap 1") fails :bad_arguments
+  }
 }
 
 test "a name is up to 64 plain characters" {
@@ -53,7 +66,15 @@ test "a subscription's window and places have to be in range" {
 }
 
 test "any bytes after a verb are parsed or refused, without a panic" (rest: List<u8>) {
-  verb = each("TIME ", "SALE s r z i ", "VOID ", "SUB n z 1 ", "UNSUB ")
+  verb = each(
+    "TIME ",
+    "SALE s r z i ",
+    "COUNT s r z i ",
+    "DELIVER s r z i ",
+    "VOID ",
+    "SUB n z 1 ",
+    "UNSUB ",
+  )
   _ = parse(concat([verb, rest])) catch e {
     expect e == :bad_arguments
     return

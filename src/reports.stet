@@ -8,14 +8,19 @@ const name_characters =
   ascii_set_where(c => c is 'a'..='z' | 'A'..='Z' | '0'..='9' | '-' | '_' | '.')
 
 pub type Name = Text where is_name(it)
-pub type Quantity = Int where 1 <= it <= max_quantity
+pub type Quantity = Int where 0 <= it <= max_quantity
 
 // A whole second since 1970. The range is wider than the clock's.
 pub type Second = Int where -(1 << 40) <= it <= 1 << 40
 
-// Each stand numbers its own receipts.
+// Each stand numbers its own receipts, whatever kind of report they're for.
 pub data ReportId { stand: Name, receipt: Name }
-pub data Report { zone: Name, item: Name, quantity: Quantity }
+
+// A count says what its zone held at the start of its second. Only a count can be of nothing.
+pub type Kind = sale | count | delivery
+
+pub data Report { kind: Kind, zone: Name, item: Name, quantity: Quantity }
+  where quantity > 0 or kind is :count
 
 fn is_name(text: Str) -> Bool {
   1 <= text.size <= max_name_size and text.bytes.all(byte => name_characters.has(byte))
