@@ -1,0 +1,8 @@
+// The words for a zone's stock.
+import ./reports { Name, Quantity, Second }
+
+// One item in one zone.
+pub data Shelf { zone: Name, item: Text }
+
+// What a shelf held at the start of a second.
+pub data Count { time: Second, quantity: Quantity }
