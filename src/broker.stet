@@ -4,8 +4,9 @@ import ./board { Board, ClientId, Subscriber, wakes_enough }
 import ./ledger { Ledger, Record, units_in }
 import ./notices { Change, Places, View, applied, is_in_order, is_real, max_place }
 import ./quotas { Quotas }
-import ./reports { Refusal, Report, ReportId, Second }
-import ./scopes { Area, Period, Scope, max_window }
+import ./reports { Refusal, Report, ReportId, Second, Sign }
+import ./scopes { Area, Period, Scope, Window, max_window }
+import ./shelves { Level, Shelf }
 import ./tally { is_top, max_units }
 
 const max_seconds_ahead = 60  // how far a stand's clock may be ahead of the broker's
@@ -176,8 +177,6 @@ pub fn Broker.void(edit self, id: ReportId) -> Set<ClientId> {
   add_to_boards(edit @boards, @now, record, -1)
 }
 
-type Sign = Int where it == 1 or it == -1
-
 // Adds a record's units to each board whose scope has that record in it now, or takes them away.
 fn add_to_boards(
   edit boards: Map<Scope, Board>,
@@ -309,6 +308,10 @@ fn roll_boards(
 }
 
 // ## Runners
+
+pub fn Broker.level(self, shelf: Shelf, window: Window) -> Level {
+  @ledger.level(shelf, window, @now)
+}
 
 pub fn Broker.subscribe(edit self, scope: Scope, subscriber: Subscriber, places: Places) {
   spec has_room = (old @boards).has(scope) or (old @boards).size < (old @quotas).rankings

@@ -34,6 +34,11 @@ table Offset    | seconds: Int {
   in_six_hours  | 21_597
 }
 
+table Span | seconds: Int {
+  brief    | 2
+  longest  | 21_600
+}
+
 table Interest  | words: Str {
   north_top     | "north 3 1-2"
   north_rest    | "north 3 2-4"
@@ -49,6 +54,7 @@ table Mistake | line: Str {
   no_receipt  | "VOID s1"
   long_window | "SUB top north 21601 1-2"
   backwards   | "SUB extra north 3 2-1"
+  all_stock   | "STOCK * 60 cap"
   two_names   | "UNSUB top rest"
   no_command  | "HELLO"
 }
@@ -59,6 +65,7 @@ type Line =
   | delivery(Stand, Receipt, Zone, Item, FewOrNone, Offset?)
   | repeat_last_report
   | void(Stand, Receipt)
+  | stock(Zone, Item, Span)
   | subscribe(SubscriptionName, Interest)
   | unsubscribe(SubscriptionName)
   | time
@@ -86,6 +93,7 @@ fn Conversation.text_of(edit self, line: Line) -> Text {
       @report("DELIVER {stand.name} {receipt} {zone.name} {item.name} {quantity}", offset)
     :repeat_last_report => @last_report
     :void(stand, receipt) => "VOID {stand.name} {receipt}"
+    :stock(zone, item, span) => "STOCK {zone.name} {span.seconds} {item.name}"
     :subscribe(name, interest) => "SUB {name.name} {interest.words}"
     :unsubscribe(name) => "UNSUB {name.name}"
     :time => "TIME"

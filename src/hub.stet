@@ -9,7 +9,8 @@ import ./board { ClientId, Subscriber }
 import ./broker { Broker }
 import ./notices { Change, Places }
 import ./reports { Refusal, Report, ReportId, Second }
-import ./scopes { Scope }
+import ./scopes { Scope, Window }
+import ./shelves { Level, Shelf }
 
 const bytes_per_total = 320  // One with the longest name was measured at 250.
 
@@ -26,6 +27,7 @@ pub shared port Hub = LiveBroker {
   new_client,
   publish,
   void,
+  level,
   subscribe,
   unsubscribe,
   has_notice,
@@ -83,6 +85,10 @@ pub fn LiveBroker.void(edit self, id: ReportId) fails Refusal {
   claim Broker.void(_, id) called
 
   wake(@broker.void(id))
+}
+
+pub fn LiveBroker.level(self, shelf: Shelf, window: Window) -> Level {
+  @broker.level(shelf, window)
 }
 
 pub fn LiveBroker.subscribe(edit self, scope: Scope, subscriber: Subscriber, places: Places)

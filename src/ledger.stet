@@ -4,7 +4,9 @@ part proofs/ledger
 import sorted
 import ./quotas { Quotas, max_sales }
 import ./reports { Refusal, Report, ReportId, Second, max_quantity }
-import ./scopes { Area, Period }
+import ./scopes { Area, Period, Window }
+import ./shelves { Level, Shelf }
+import ./stock { Stock }
 
 // A voided report is kept, so that it isn't counted if its stand sends it again.
 pub data Record { id: ReportId, report: Report, time: Second, is_voided: Bool = false }
@@ -17,6 +19,7 @@ pub type Ledger {
   by_time: sorted.SortedMap<Position, Record> = sorted.SortedMap.new(),
   times: Map<ReportId, Second> = Map(),
   records_by_item: Map<Text, Int> = Map(),  // how many records name each item
+  stock: Stock = Stock.new(),
 }
   claim @by_time.is_valid() and @by_time.size <= max_sales
   claim every item: Text {
@@ -86,6 +89,10 @@ pub fn Ledger.totals(self, area: Area, period: Period) -> Map<Text, Int> {
   totals
 }
 
+pub fn Ledger.level(self, shelf: Shelf, window: Window, now: Second) -> Level {
+  @stock.level(shelf, window, now)
+}
+
 pub fn Ledger.find(self, id: ReportId) -> read Record? {
   @by_time.get(position(id, try @times.get(id)))
 }
@@ -121,7 +128,7 @@ pub fn Ledger.size(self) -> Int {
 }
 
 pub fn Ledger.add(edit self, record: Record) {
-  proved require @find(record.id) is none and @size() < max_sales
+  proved require @find(record.id) is none and not record.is_voided and @size() < max_sales
   claim @find(record.id) == record
   claim every area: Area, period: Period, item: Text {
     @sold(area, period, item)
@@ -130,17 +137,19 @@ pub fn Ledger.add(edit self, record: Record) {
 
   @times[record.id] = record.time
   @records_by_item.increment(record.report.item)
+  @stock.add(record.report, record.time, 1)
   _ = @by_time.put(position(record.id, record.time), record)
 }
 
 pub fn Ledger.void(edit self, record: Record) {
-  proved require @find(record.id) == record
+  proved require @find(record.id) == record and not record.is_voided
   claim @find(record.id) == Record { ..record, is_voided: true }
   claim every area: Area, period: Period, item: Text {
     @sold(area, period, item)
       == (old self).sold(area, period, item) - units_in(record, area, period, item)
   }
 
+  @stock.add(record.report, record.time, -1)
   _ = @by_time.put(position(record.id, record.time), Record { ..record, is_voided: true })
 }
 
@@ -167,6 +176,7 @@ pub fn Ledger.forget_before(edit self, time: Int) {
         or (@find(id) is none and (old self).find(id) is some(record) and record.time < time)
     }
 
+    if not oldest.value.is_voided { @stock.add(oldest.value.report, oldest.value.time, -1) }
     @times.swap_remove(oldest.value.id)
     item = oldest.value.report.item
     @records_by_item[item] -= 1

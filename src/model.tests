@@ -29,6 +29,29 @@ pub fn fresh_count(reports: [PlainReport], question: Question, now: Int) -> List
   places
 }
 
+// What's left of an item in a zone, or none if it's unknown.
+pub fn left(reports: [PlainReport], zone: Str, item: Str, now: Int) -> Int? {
+  here =
+    reports.filter(report => report.zone == zone and report.item == item and report.time <= now)
+  counts = here.filter(report => report.verb == "COUNT")
+  counted_at = try counts.map(count => count.time).max()
+  var units =
+    try counts.filter(count => count.time == counted_at).map(count => count.quantity).min()
+  for report in here.filter(report => report.time >= counted_at) {
+    if report.verb == "DELIVER" { units += report.quantity }
+    if report.verb == "SALE" { units -= report.quantity }
+  }
+
+  units
+}
+
+pub fn sold(reports: [PlainReport], zone: Str, item: Str, window: Int, now: Int) -> Int {
+  reports
+    .filter(report => report.verb == "SALE" and report.zone == zone and report.item == item)
+    .filter(sale => 0 <= now - sale.time < window)
+    .sum(sale => sale.quantity)
+}
+
 // Knows only what one subscription's notices have told it.
 pub type Runner { places: Map<Text, Int> = Map(), pub readonly notice_count: Int = 0 }
 

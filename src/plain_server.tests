@@ -35,9 +35,11 @@ pub fn PlainServer.reply_to(edit self, client: Int, line: Str) -> Text {
     ["SALE" | "COUNT" | "DELIVER", stand, receipt, zone, item, quantity, time] =>
       @publish(words[0], "{stand} {receipt}", zone, item, quantity, time.to_int())
     ["VOID", stand, receipt] => @void("{stand} {receipt}")
+    ["STOCK", zone, window, item] => @stock(zone, window, item)
     ["SUB", name, zone, window, places] => @subscribe(client, name, zone, window, places)
     ["UNSUB", name] => @unsubscribe(client, name)
-    ["TIME" | "SALE" | "COUNT" | "DELIVER" | "VOID" | "SUB" | "UNSUB", ..] => "ERR bad_arguments"
+    ["TIME" | "SALE" | "COUNT" | "DELIVER" | "VOID" | "STOCK" | "SUB" | "UNSUB", ..] =>
+      "ERR bad_arguments"
     else => "ERR unknown_command"
   }
 
@@ -78,6 +80,17 @@ fn PlainServer.void(edit self, receipt: Text) -> Text {
   "OK"
 }
 
+fn PlainServer.unvoided(self) -> List<PlainReport> {
+  @reports.filter(report => not @voided.has(report.receipt))
+}
+
+fn PlainServer.stock(self, zone: Str, seconds: Str, item: Str) -> Text {
+  window = number_up_to(six_hours, seconds) else return "ERR bad_arguments"
+  if zone == "*" { return "ERR bad_arguments" }
+  left = model.left(@unvoided(), zone, item, @now).map(units => "{units}") else "-"
+  "OK {left} {model.sold(@unvoided(), zone, item, window, @now)}"
+}
+
 fn PlainServer.subscribe(
   edit self,
   client: Int,
@@ -116,7 +129,7 @@ fn number_up_to(limit: Int, text: Str) -> Int? {
 // Returns the notices that are due to a client, and takes them as heard. They depend on nothing
 // but the reports, the time and that client's own subscriptions.
 pub fn PlainServer.take_notices(edit self, client: Int) -> Text {
-  counted = @reports.filter(report => not @voided.has(report.receipt))
+  counted = @unvoided()
   var lines = ""
   for subscription in @subscriptions.filter(each_one => each_one.client == client) {
     before = subscription.runner.ranking()

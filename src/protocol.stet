@@ -2,6 +2,7 @@
 import ./notices { Change, Place, Places }
 import ./reports { Kind, Name, Quantity, Report, ReportId, Second }
 import ./scopes { Area, Scope, Window }
+import ./shelves { Level, Shelf }
 
 pub const max_line_size = 512
 
@@ -9,6 +10,7 @@ pub type Command =
   | time
   | publish(id: ReportId, report: Report, time: Second?)
   | void(id: ReportId)
+  | stock(shelf: Shelf, window: Window)
   | subscribe(name: Name, scope: Scope, places: Places)
   | unsubscribe(name: Name)
 
@@ -26,6 +28,7 @@ pub fn parse(line: [u8]) -> Command {
     "COUNT" => parse_report(:count, arguments)
     "DELIVER" => parse_report(:delivery, arguments)
     "VOID" => parse_void(arguments)
+    "STOCK" => parse_stock(arguments)
     "SUB" => parse_subscription(arguments)
     "UNSUB" => parse_unsubscription(arguments)
     else => fail BadLine.unknown_command
@@ -61,10 +64,17 @@ fn parse_id(stand: Str, receipt: Str) -> ReportId? {
   ReportId { stand: try Name.of(stand), receipt: try Name.of(receipt) }
 }
 
+fn parse_stock(arguments: [Str]) -> Command? {
+  [zone, seconds, item] = arguments else return none
+  :stock(Shelf { zone: try Name.of(zone), item: try Name.of(item) }, try parse_window(seconds))
+}
+
+fn parse_window(text: Str) -> Window? { Window.of(try text.parse_digits(10)) }
+
 fn parse_subscription(arguments: [Str]) -> Command? {
   [name, zone, seconds, places] = arguments else return none
   area: Area = if zone == "*" { :stadium } else { :zone(try Name.of(zone)) }
-  window = try Window.of(try seconds.parse_digits(10))
+  window = try parse_window(seconds)
   :subscribe(try Name.of(name), Scope { area, window }, try parse_places(places))
 }
 
@@ -79,6 +89,10 @@ fn parse_places(text: Str) -> Places? {
 fn parse_unsubscription(arguments: [Str]) -> Command? {
   [name] = arguments else return none
   :unsubscribe(try Name.of(name))
+}
+
+pub fn stock_reply(level: Level) -> Text {
+  if level.left is some(left) { "OK {left} {level.sold}" } else { "OK - {level.sold}" }
 }
 
 pub fn notice_line(subscription: Name, changes: [Change]) -> Text {

@@ -65,6 +65,13 @@ test "a subscription's window and places have to be in range" {
   ) fails :bad_arguments
 }
 
+expect parse("STOCK north 21600 cap") == :stock(Shelf { zone: "north", item: "cap" }, 21_600)
+
+test "STOCK needs one zone, a window and an item" {
+  bad = each("* 60 cap", "north 0 cap", "north 21601 cap", "north 60 a:b", "north 60", "n 60 a b")
+  expect parse("STOCK {bad}") fails :bad_arguments
+}
+
 test "any bytes after a verb are parsed or refused, without a panic" (rest: List<u8>) {
   verb = each(
     "TIME ",
@@ -72,6 +79,7 @@ test "any bytes after a verb are parsed or refused, without a panic" (rest: List
     "COUNT s r z i ",
     "DELIVER s r z i ",
     "VOID ",
+    "STOCK z 1 ",
     "SUB n z 1 ",
     "UNSUB ",
   )

@@ -22,6 +22,9 @@ pub type Kind = sale | count | delivery
 pub data Report { kind: Kind, zone: Name, item: Name, quantity: Quantity }
   where quantity > 0 or kind is :count
 
+// Whether a report is being added or taken away.
+pub type Sign = Int where it == 1 or it == -1
+
 fn is_name(text: Str) -> Bool {
   1 <= text.size <= max_name_size and text.bytes.all(byte => name_characters.has(byte))
 }

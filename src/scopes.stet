@@ -21,10 +21,16 @@ pub fn Area.has(self, zone: Name) -> Bool {
 }
 
 // A window ends with the current second, so a sale counts for exactly `window` seconds.
+pub fn last_seconds(window: Window, now: Second) -> Period {
+  claim result.end == now + 1 and result.end - result.start == window
+
+  Period { start: now - window + 1, end: now + 1 }
+}
+
 pub fn Scope.period_at(self, now: Second) -> Period {
   claim result.end == now + 1 and result.end - result.start == @window
 
-  Period { start: now - @window + 1, end: now + 1 }
+  last_seconds(@window, now)
 }
 
 pub fn Period.has(self, time: Second) -> Bool { @start <= time < @end }

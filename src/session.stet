@@ -26,6 +26,7 @@ pub fn Session.run(edit self, command: Command) -> Text {
 
   match command {
     :time => return "OK {Hub.now()}"
+    :stock(shelf, window) => return protocol.stock_reply(Hub.level(shelf, window))
     :publish(id, report, time) => Hub.publish(id, report, time, has_memory())
     :void(id) => Hub.void(id)
     :subscribe(name, scope, places) => @subscribe(name, scope, places)

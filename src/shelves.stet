@@ -6,3 +6,6 @@ pub data Shelf { zone: Name, item: Text }
 
 // What a shelf held at the start of a second.
 pub data Count { time: Second, quantity: Quantity }
+
+// What's left on a shelf, which is unknown without a count, and what it sold in some window.
+pub data Level { left: Int?, sold: Int }
