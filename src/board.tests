@@ -3,7 +3,8 @@ const bo = Subscriber { client: ClientId(2), name: "rest" }
 
 // Ann follows places 1 and 2, and Bo follows 3 and 4. Both are up to date.
 fn sample() -> Board {
-  var board = Board.new(Map.of_pairs([("cap", 40), ("mug", 30), ("pin", 20), ("scarf", 10)]))
+  var board =
+    Board.of_best_sellers(Map.of_pairs([("cap", 40), ("mug", 30), ("pin", 20), ("scarf", 10)]))
   board.subscribe(ann, Places { first: 1, last: 2 })
   board.subscribe(bo, Places { first: 3, last: 4 })
   expect board.take_notice(ann) == [:arrival("cap", 1), :arrival("mug", 2)]
@@ -46,4 +47,18 @@ test "a client that has unsubscribed isn't woken" {
   board.unsubscribe(ann)
   expect board.woken_by("shirt", 99) == [bo.client]
   expect board.take_notice(ann) is none
+}
+
+test "new levels make one change, and wake only the clients whose places they reach" {
+  var board = Board.of_shortages(Map.of_pairs([("cap", Level { left: 1, sold: 2 })]))
+  board.subscribe(ann, Places { first: 1, last: 2 })
+  board.subscribe(bo, Places { first: 3, last: 4 })
+  expect board.take_notice(ann) == [:arrival("cap", 1)]
+
+  var to_wake = Set<ClientId>()
+  levels: Map<Text, Level> =
+    Map.of_pairs([("cap", Level { left: 3, sold: 2 }), ("mug", Level { left: 0, sold: 0 })])
+  board.set_levels(levels, edit to_wake)
+  expect to_wake.keys() == [ann.client]
+  expect board.take_notice(ann) == [:departure("cap", 1), :arrival("mug", 1)]
 }

@@ -30,7 +30,7 @@ pub type Broker {
 
 spec fn is_fresh(board: Board, scope: Scope, sales: Ledger, now: Second) -> Bool {
   every item: Text {
-    board.tally.units_of(item) == sales.sold(scope.area, scope.period_at(now), item)
+    board.units_of(item) == sales.sold(scope.area, scope.period_at(now), item)
   }
 }
 
@@ -222,7 +222,7 @@ spec fn has_moved(
   sign: Sign,
 ) -> Bool {
   every item: Text {
-    after.tally.units_of(item) == total_after(before, scope, now, record, sign, item)
+    after.units_of(item) == total_after(before, scope, now, record, sign, item)
   }
 }
 
@@ -235,7 +235,7 @@ spec fn total_after(
   item: Text,
 ) -> Int {
   units = units_in(record, scope.area, scope.period_at(now), item)
-  board.tally.units_of(item) + if sign == 1 { units } else { -units }
+  board.units_of(item) + if sign == 1 { units } else { -units }
 }
 
 // ## Time
@@ -273,12 +273,12 @@ pub fn Broker.totals_to_come(self) -> Int {
   claim 0 <= result <= @boards.size * @ledger.items().size()
 
   // With the totals that the boards have, that's enough for each to have every item.
-  claim result + @boards.values().sum(board => board.tally.item_count())
+  claim result + @boards.values().sum(board => board.item_count())
     >= @boards.size * @ledger.items().size()
 
   items = @ledger.item_count()
   var count = 0
-  for _, board in @boards { count += max(items - board.tally.item_count(), 0) }
+  for _, board in @boards { count += max(items - board.item_count(), 0) }
 
   count
 }
@@ -324,7 +324,7 @@ pub fn Broker.subscribe(edit self, scope: Scope, subscriber: Subscriber, places:
 
   if not @boards.has(scope) {
     if @boards.size >= @quotas.rankings { fail Refusal.too_many_rankings }
-    @boards[scope] = Board.new(@ledger.totals(scope.area, scope.period_at(@now)))
+    @boards[scope] = Board.of_best_sellers(@ledger.totals(scope.area, scope.period_at(@now)))
   }
 
   @boards[scope].subscribe(subscriber, places)
