@@ -5,7 +5,7 @@ import ./ledger { Ledger, Record, units_in }
 import ./notices { Change, Places, View, applied, is_in_order, is_real, max_place }
 import ./quotas { Quotas }
 import ./reports { Refusal, Report, ReportId, Second, Sign }
-import ./scopes { Area, Period, Scope, Window, max_window }
+import ./scopes { Area, Period, Scope, Window, last_seconds, max_window }
 import ./shelves { Level, Shelf }
 import ./tally { is_top, max_units }
 
@@ -28,16 +28,23 @@ pub type Broker {
   // A ranking takes up room only while someone subscribes to it.
   claim every _, board in @boards { not board.views.is_empty() }
 
-spec fn is_fresh(board: Board, scope: Scope, sales: Ledger, now: Second) -> Bool {
-  every item: Text {
-    board.units_of(item) == sales.sold(scope.area, scope.period_at(now), item)
+spec fn is_fresh(board: Board, scope: Scope, reports: Ledger, now: Second) -> Bool {
+  match scope.subject {
+    :best_sellers(area) => board.standings is :best_sellers(_) and every item: Text {
+      board.units_of(item) == reports.sold(area, scope.period_at(now), item)
+    }
+    :running_out(_) => board.standings is :running_out(_)
   }
 }
 
 // Whether this is the ranking that a fresh count gives. Only one can be, as `only_one_is_top`
 // shows.
 spec fn Broker.is_fresh_ranking(self, scope: Scope, ranking: [Text]) -> Bool {
-  is_top(ranking, max_place, item => @ledger.sold(scope.area, scope.period_at(@now), item))
+  match scope.subject {
+    :best_sellers(area) =>
+      is_top(ranking, max_place, item => @ledger.sold(area, scope.period_at(@now), item))
+    :running_out(_) => true
+  }
 }
 
 // What a subscriber has been told so far.
@@ -138,7 +145,7 @@ pub fn Broker.publish(
 
   record = Record { id, report, time }
   @ledger.add(record)
-  add_to_boards(edit @boards, @now, record, 1)
+  add_to_boards(edit @boards, @ledger, @now, record, 1)
 }
 
 pub fn Broker.void(edit self, id: ReportId) -> Set<ClientId> {
@@ -174,68 +181,60 @@ pub fn Broker.void(edit self, id: ReportId) -> Set<ClientId> {
   record = copy (@ledger.find(id) else fail Refusal.unknown_sale)
   if record.is_voided { return Set() }
   @ledger.void(record)
-  add_to_boards(edit @boards, @now, record, -1)
+  add_to_boards(edit @boards, @ledger, @now, record, -1)
 }
 
-// Adds a record's units to each board whose scope has that record in it now, or takes them away.
+// Brings the boards up to date with a record that the ledger has just gained, or voided.
 fn add_to_boards(
   edit boards: Map<Scope, Board>,
+  reports: Ledger,
   now: Second,
   record: Record,
   sign: Sign,
 ) -> Set<ClientId> {
   proved require not record.is_voided
   proved require every scope, board in boards {
-    0 <= total_after(board, scope, now, record, sign, record.report.item) <= max_units
+    lacks_only(board, scope, reports, now, record, sign)
   }
 
+  claim every scope, board in boards { is_fresh(board, scope, reports, now) }
   claim misses_nobody(old boards, boards, result)
-  claim every scope, board in boards {
-    has_moved((old boards)[scope], board, scope, now, record, sign)
-  }
 
+  Report { kind, zone, item, quantity } = record.report
   var to_wake = Set<ClientId>()
   for scope, edit board in boards {
-    invariant every each_scope, each_board in boards {
-      _rest.has(each_scope)
-        or has_moved((old boards)[each_scope], each_board, each_scope, now, record, sign)
+    match scope.subject {
+      :best_sellers(area) => {
+        if kind is :sale and area.has(zone) and scope.period_at(now).has(record.time) {
+          board.add(item, sign * quantity, edit to_wake)
+        }
+      }
+      :running_out(its_zone) => if its_zone == zone {
+        board.set_levels(reports.levels(zone, [item], scope.window, now), edit to_wake)
+      }
     }
-
-    spec before = board
-    Report { kind, zone, item, quantity } = record.report
-    if kind is :sale and scope.area.has(zone) and scope.period_at(now).has(record.time) {
-      board.add(item, sign * quantity, edit to_wake)
-    }
-
-    prove has_moved(before, board, scope, now, record, sign)
   }
 
   to_wake
 }
 
-spec fn has_moved(
-  before: Board,
-  after: Board,
+// Whether the board would be fresh, but for this one record.
+spec fn lacks_only(
+  board: Board,
   scope: Scope,
+  reports: Ledger,
   now: Second,
   record: Record,
   sign: Sign,
 ) -> Bool {
-  every item: Text {
-    after.units_of(item) == total_after(before, scope, now, record, sign, item)
+  match scope.subject {
+    :best_sellers(area) => board.standings is :best_sellers(_) and every item: Text {
+      units = units_in(record, area, scope.period_at(now), item)
+      board.units_of(item) + (if sign == 1 { units } else { -units })
+        == reports.sold(area, scope.period_at(now), item)
+    }
+    :running_out(_) => board.standings is :running_out(_)
   }
-}
-
-spec fn total_after(
-  board: Board,
-  scope: Scope,
-  now: Second,
-  record: Record,
-  sign: Sign,
-  item: Text,
-) -> Int {
-  units = units_in(record, scope.area, scope.period_at(now), item)
-  board.units_of(item) + if sign == 1 { units } else { -units }
 }
 
 // ## Time
@@ -256,9 +255,9 @@ pub fn Broker.set_time(edit self, now: Second) -> Set<ClientId> {
     }
   }
 
-  claim every scope: Scope, item: Text {
-    @ledger.sold(scope.area, scope.period_at(now), item)
-      == (old @ledger).sold(scope.area, scope.period_at(now), item)
+  claim every area: Area, window: Window, item: Text {
+    @ledger.sold(area, last_seconds(window, now), item)
+      == (old @ledger).sold(area, last_seconds(window, now), item)
   }
 
   to_wake = roll_boards(edit @boards, @ledger, @now, now)
@@ -285,23 +284,32 @@ pub fn Broker.totals_to_come(self) -> Int {
 
 fn roll_boards(
   edit boards: Map<Scope, Board>,
-  sales: Ledger,
+  reports: Ledger,
   from: Second,
   to: Second,
 ) -> Set<ClientId> {
-  proved require every scope, board in boards { is_fresh(board, scope, sales, from) }
-  claim every scope, board in boards { is_fresh(board, scope, sales, to) }
+  proved require every scope, board in boards { is_fresh(board, scope, reports, from) }
+  claim every scope, board in boards { is_fresh(board, scope, reports, to) }
   claim misses_nobody(old boards, boards, result)
 
   var to_wake = Set<ClientId>()
   for scope, edit board in boards {
-    before = scope.period_at(from)
-    after = scope.period_at(to)
-    entered = sales.totals(scope.area, after.outside(before))
-    left = sales.totals(scope.area, before.outside(after))
-    proof sales.sold_rolls(scope.area, before, after)
-    board.roll(entered, left, edit to_wake)
-    prove is_fresh(board, scope, sales, to)
+    match scope.subject {
+      :best_sellers(area) => {
+        before = scope.period_at(from)
+        after = scope.period_at(to)
+        entered = reports.totals(area, after.outside(before))
+        left = reports.totals(area, before.outside(after))
+        proof reports.sold_rolls(area, before, after)
+        board.roll(entered, left, edit to_wake)
+      }
+      :running_out(zone) => {
+        items = reports.items_changing(zone, scope.window, from, to)
+        board.set_levels(reports.levels(zone, items, scope.window, to), edit to_wake)
+      }
+    }
+
+    prove is_fresh(board, scope, reports, to)
   }
 
   to_wake
@@ -324,10 +332,20 @@ pub fn Broker.subscribe(edit self, scope: Scope, subscriber: Subscriber, places:
 
   if not @boards.has(scope) {
     if @boards.size >= @quotas.rankings { fail Refusal.too_many_rankings }
-    @boards[scope] = Board.of_best_sellers(@ledger.totals(scope.area, scope.period_at(@now)))
+    @boards[scope] = new_board(scope, @ledger, @now)
   }
 
   @boards[scope].subscribe(subscriber, places)
+}
+
+fn new_board(scope: Scope, reports: Ledger, now: Second) -> Board {
+  claim is_fresh(result, scope, reports, now) and result.views.is_empty()
+
+  match scope.subject {
+    :best_sellers(area) => Board.of_best_sellers(reports.totals(area, scope.period_at(now)))
+    :running_out(zone) =>
+      Board.of_shortages(reports.levels(zone, reports.item_list(), scope.window, now))
+  }
 }
 
 // It's safe to repeat this.

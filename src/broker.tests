@@ -17,7 +17,7 @@ fn Broker.ring_up(edit self, number: Int, item: Name, quantity: Quantity, time: 
   )
 }
 
-fn north(window: Window) -> Scope { Scope { area: :zone("north"), window } }
+fn north(window: Window) -> Scope { Scope { subject: :best_sellers(:zone("north")), window } }
 
 fn runner(name: Name) -> Subscriber { Subscriber { client: ClientId(1), name } }
 
@@ -232,7 +232,7 @@ const questions: List<Question> = [
 fn scope_of(slot: Slot) -> Scope {
   Question { zone, window, .. } = questions[slot]
   area: Area = if zone == "*" { :stadium } else { :zone(zone) }
-  Scope { area, window }
+  Scope { subject: :best_sellers(area), window }
 }
 
 fn subscriber_of(slot: Slot) -> Subscriber { Subscriber { client: ClientId(slot), name: "top" } }
@@ -306,6 +306,122 @@ test "after every step, each runner's notices add up to a fresh count" (steps: L
       }
 
       expect follower.ranking() == model.fresh_count(trial.sales, questions[slot], trial.broker.now)
+    }
+  }
+}
+
+// ## Stock, against a fresh reckoning
+
+// Reports are dated around now, and around the time when they'd be forgotten.
+type Era = recent | oldest
+
+type StockStep =
+  | report(Kind, Zone, Item, Few, Era, Seconds)
+  | count_nothing(Item, Seconds)
+  | void(Receipt)
+  | move_clock(Seconds)
+  | skip_six_hours
+
+const low_questions: List<Question> = [
+  Question { verb: "LOW", zone: "north", window: 1, first: 1, last: 100 },
+  Question { verb: "LOW", zone: "north", window: 4, first: 1, last: 100 },
+  Question { verb: "LOW", zone: "north", window: 4, first: 2, last: 3 },
+  Question { verb: "LOW", zone: "south", window: 21_600, first: 1, last: 100 },
+]
+
+fn low_scope(question: Question) -> Scope {
+  Scope { subject: :running_out(question.zone), window: question.window }
+}
+
+type StockTrial {
+  broker: Broker = Broker.new(kickoff),
+  reports: List<PlainReport> = [],  // the ones that are remembered and haven't been voided
+  receipts_used: Int = 0,
+}
+
+fn StockTrial.report(edit self, report: Report, time: Second) -> Set<ClientId> {
+  Report { kind, zone, item, quantity } = report
+  verb = match kind {
+    :sale => "SALE"
+    :count => "COUNT"
+    :delivery => "DELIVER"
+  }
+
+  number = @receipts_used
+  @receipts_used += 1
+  @reports.push(PlainReport { verb, receipt: "{number}", zone, item, quantity, time })
+  @broker.publish(receipt(number), report, time, has_memory: true)
+}
+
+fn StockTrial.move_clock(edit self, seconds: Int) -> Set<ClientId> {
+  now = @broker.now + seconds
+  @reports.retain(report => now - report.time < 21_600)
+  @broker.set_time(now)
+}
+
+// Returns the clients that the step woke.
+fn StockTrial.take_step(edit self, step: StockStep) -> Set<ClientId> {
+  match step {
+    :report(kind, zone, item, quantity, era, offset) => {
+      time = @broker.now + offset - if era is :oldest { 21_595 } else { 0 }
+      @report(Report { kind, zone: zone.name, item: item.name, quantity }, time)
+    }
+    :count_nothing(item, offset) => {
+      time = @broker.now + offset
+      @report(Report { kind: :count, zone: "north", item: item.name, quantity: 0 }, time)
+    }
+    :void(number) => {
+      is_live = @reports.any(report => report.receipt == "{number}")
+      @reports.retain(report => report.receipt != "{number}")
+      @broker.void(receipt(number)) catch e {
+        expect e == :unknown_sale and not is_live
+        Set()
+      }
+    }
+    :move_clock(seconds) => @move_clock(seconds)
+    :skip_six_hours => @move_clock(21_597)
+  }
+}
+
+// Several items begin close to running out.
+const stocked: List<StockStep> = [
+  :report(:count, :north, :cap, 3, :recent, -3),
+  :report(:count, :north, :mug, 3, :oldest, -2),
+  :report(:count, :north, :pin, 2, :recent, -1),
+  :report(:count, :south, :cap, 2, :oldest, -3),
+  :report(:sale, :north, :cap, 2, :recent, -2),
+  :report(:sale, :north, :mug, 2, :recent, 0),
+  :report(:sale, :north, :pin, 1, :recent, -1),
+  :report(:sale, :south, :cap, 1, :oldest, -1),
+]
+
+test "after every step, stock and its rankings match a fresh reckoning" (steps: List<StockStep>) {
+  var trial = StockTrial {}, runners = low_questions.map(_ => Runner.new())
+  for slot, question in low_questions {
+    places = Places { first: question.first, last: question.last }
+    trial.broker.subscribe(low_scope(question), subscriber_of(slot), places)
+  }
+
+  for step in stocked + steps {
+    woken = trial.take_step(step)
+    now = trial.broker.now
+    for slot, question in low_questions {
+      if woken.has(ClientId(slot)) {
+        changes = trial.broker.take_notice(low_scope(question), subscriber_of(slot))
+          else panic("the subscription is gone")
+        runners[slot].hear(protocol.notice_line("top", changes))
+      }
+
+      expect runners[slot].ranking() == model.fresh_count(trial.reports, question, now)
+      expect new_board(low_scope(question), trial.broker.ledger, now).leaders
+        == trial.broker.leaders(low_scope(question))
+
+      Question { zone, window, .. } = question
+      for item in Item.all {
+        level = trial.broker.level(Shelf { zone, item: item.name }, window)
+        expect level.left == model.left(trial.reports, zone, item.name, now)
+        expect level.sold == model.sold(trial.reports, zone, item.name, window, now)
+      }
     }
   }
 }

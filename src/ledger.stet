@@ -3,8 +3,8 @@ part proofs/ledger
 
 import sorted
 import ./quotas { Quotas, max_sales }
-import ./reports { Refusal, Report, ReportId, Second, max_quantity }
-import ./scopes { Area, Period, Window }
+import ./reports { Name, Refusal, Report, ReportId, Second, max_quantity }
+import ./scopes { Area, Period, Window, max_window }
 import ./shelves { Level, Shelf }
 import ./stock { Stock }
 
@@ -93,6 +93,46 @@ pub fn Ledger.level(self, shelf: Shelf, window: Window, now: Second) -> Level {
   @stock.level(shelf, window, now)
 }
 
+pub fn Ledger.levels(
+  self,
+  zone: Name,
+  items: [Text],
+  window: Window,
+  now: Second,
+) -> Map<Text, Level> {
+  var levels = Map<Text, Level>()
+  for item in items { levels[item] = @level(Shelf { zone, item }, window, now) }
+
+  levels
+}
+
+// The items whose levels in a zone may differ between two times. As the clock moves, a report only
+// makes a difference when its second comes, when it leaves the window and when it's forgotten.
+pub fn Ledger.items_changing(
+  self,
+  zone: Name,
+  window: Window,
+  from: Second,
+  to: Second,
+) -> List<Text> {
+  var items = Set<Text>()
+  ages: [Int; 3] = [0, window, max_window]
+  for age in ages {
+    crossing = Period { start: min(from, to) - age + 1, end: max(from, to) - age + 1 }
+    @add_items_reported(zone, crossing, edit items)
+  }
+
+  items.keys()
+}
+
+fn Ledger.add_items_reported(self, zone: Name, period: Period, edit items: Set<Text>) {
+  start: Position = (period.start, "", "")
+  end: Position = (period.end, "", "")
+  for entry in @by_time.iter().at_least(start).less_than(end) {
+    if entry.value.report.zone == zone { items.add(entry.value.report.item) }
+  }
+}
+
 pub fn Ledger.find(self, id: ReportId) -> read Record? {
   @by_time.get(position(id, try @times.get(id)))
 }
@@ -105,6 +145,8 @@ pub spec fn Ledger.items(self) -> SpecSet<Text> {
 
   SpecSet.of(@records_by_item.keys())
 }
+
+pub fn Ledger.item_list(self) -> List<Text> { @records_by_item.keys() }
 
 pub fn Ledger.item_count(self) -> Size {
   claim result == @items().size()

@@ -9,10 +9,25 @@ pub data PlainReport {
   time: Int,
 }
 
-pub data Question { zone: Text, window: Int, first: Int, last: Int }
+pub data Question { verb: Text = "SUB", zone: Text, window: Int, first: Int, last: Int }
 
 // Returns the items in the question's places, each as "place item".
 pub fn fresh_count(reports: [PlainReport], question: Question, now: Int) -> List<Text> {
+  ranking = if question.verb == "LOW" {
+    running_out(reports, question, now)
+  } else {
+    best_sellers(reports, question, now)
+  }
+
+  var places = List<Text>()
+  for index, item in ranking {
+    if question.first <= index + 1 <= question.last { places.push("{index + 1} {item}") }
+  }
+
+  places
+}
+
+fn best_sellers(reports: [PlainReport], question: Question, now: Int) -> List<Text> {
   var units = Map<Text, Int>()
   for sale in reports.filter(report => report.verb == "SALE") {
     age = now - sale.time
@@ -21,12 +36,27 @@ pub fn fresh_count(reports: [PlainReport], question: Question, now: Int) -> List
     }
   }
 
-  var places = List<Text>()
-  for index, (_, item) in units.map((item, total) => (-total, item)).sorted() {
-    if question.first <= index + 1 <= question.last { places.push("{index + 1} {item}") }
+  units.map((item, total) => (-total, item)).sorted().map(((_, item)) => item)
+}
+
+data Candidate { item: Text, left: Int, sold: Int }
+
+fn running_out(reports: [PlainReport], question: Question, now: Int) -> List<Text> {
+  var candidates = List<Candidate>()
+  for item in Set.of(reports.map(report => report.item)) {
+    units = left(reports, question.zone, item, now) else continue
+    pace = sold(reports, question.zone, item, question.window, now)
+    if units <= pace { candidates.push(Candidate { item, left: units, sold: pace }) }
   }
 
-  places
+  candidates.sort_with((a, b) => {
+    (a_over, a_under) = if a.left <= 0 { (0, 1) } else { (a.left, a.sold) }
+    (b_over, b_under) = if b.left <= 0 { (0, 1) } else { (b.left, b.sold) }
+    if a_over * b_under != b_over * a_under { return a_over * b_under < b_over * a_under }
+    if a.sold != b.sold { a.sold > b.sold } else { a.item < b.item }
+  })
+
+  candidates.map(candidate => candidate.item)
 }
 
 // What's left of an item in a zone, or none if it's unknown.

@@ -75,7 +75,11 @@ fn parse_subscription(arguments: [Str]) -> Command? {
   [name, zone, seconds, places] = arguments else return none
   area: Area = if zone == "*" { :stadium } else { :zone(try Name.of(zone)) }
   window = try parse_window(seconds)
-  :subscribe(try Name.of(name), Scope { area, window }, try parse_places(places))
+  :subscribe(
+    try Name.of(name),
+    Scope { subject: :best_sellers(area), window },
+    try parse_places(places),
+  )
 }
 
 // Reads a range such as `1-5`.

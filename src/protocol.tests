@@ -49,11 +49,17 @@ expect parse("sale s r north cap 1") fails :unknown_command
 expect parse("") fails :unknown_command
 expect parse([255, 254]) fails :unknown_command
 
-expect parse("SUB top north 600 1-5")
-  == :subscribe("top", Scope { area: :zone("north"), window: 600 }, Places { first: 1, last: 5 })
+expect parse("SUB top north 600 1-5") == :subscribe(
+  "top",
+  Scope { subject: :best_sellers(:zone("north")), window: 600 },
+  Places { first: 1, last: 5 },
+)
 
-expect parse("SUB last * 21600 100-100")
-  == :subscribe("last", Scope { area: :stadium, window: 21_600 }, Places { first: 100, last: 100 })
+expect parse("SUB last * 21600 100-100") == :subscribe(
+  "last",
+  Scope { subject: :best_sellers(:stadium), window: 21_600 },
+  Places { first: 100, last: 100 },
+)
 
 expect parse("UNSUB top") == :unsubscribe("top")
 expect parse("UNSUB") fails :bad_arguments

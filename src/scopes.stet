@@ -1,4 +1,4 @@
-// Which sales a ranking counts.
+// Which reports a ranking counts.
 import ./reports { Name, Second }
 
 pub const max_window = 6 * 60 * 60  // in seconds, and enough for a whole match day
@@ -7,8 +7,11 @@ pub type Area = stadium | zone(Name)
 
 pub type Window = Int where 1 <= it <= max_window
 
+// Stock belongs to a zone, so nothing runs out in the stadium as a whole.
+pub type Subject = best_sellers(Area) | running_out(zone: Name)
+
 // Subscriptions with the same scope share their totals.
-pub data Scope { area: Area, window: Window }
+pub data Scope { subject: Subject, window: Window }
 
 // The seconds from `start` up to, but not including, `end`.
 pub data Period { start: Int, end: Int }
