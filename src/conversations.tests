@@ -13,13 +13,13 @@ with scenarios
 const client_count = 3
 
 type Client = Int where 0 <= it < client_count
-type Stand = s1 | s2
+type Stand = s1 | s2 | s3
 type Receipt = Int where 0 <= it < 4
 type Zone = north | south
 type Item = cap | mug | pin | scarf
 type Few = Int where 1 <= it <= 3
 type FewOrNone = Int where 0 <= it <= 5
-type SubscriptionName = top | rest | extra
+type SubscriptionName = top | rest | low | extra
 
 // How far a report's time is from the broker's, or how far the clock is moved.
 table Offset    | seconds: Int {
@@ -67,6 +67,7 @@ type Line =
   | void(Stand, Receipt)
   | stock(Zone, Item, Span)
   | subscribe(SubscriptionName, Interest)
+  | low(SubscriptionName, Interest)
   | unsubscribe(SubscriptionName)
   | time
   | mistake(Mistake)
@@ -95,6 +96,7 @@ fn Conversation.text_of(edit self, line: Line) -> Text {
     :void(stand, receipt) => "VOID {stand.name} {receipt}"
     :stock(zone, item, span) => "STOCK {zone.name} {span.seconds} {item.name}"
     :subscribe(name, interest) => "SUB {name.name} {interest.words}"
+    :low(name, interest) => "LOW {name.name} {interest.words}"
     :unsubscribe(name) => "UNSUB {name.name}"
     :time => "TIME"
     :mistake(mistake) => mistake.line
@@ -186,6 +188,14 @@ const opening: List<Step> = [
     :sale(:s2, 1, :south, :pin, 2, :long_ago),
     :sale(:s1, 1, :north, :mug, 1, none),
     :sale(:s1, 0, :north, :cap, 1, none),
+  ),
+  :say(0, :low(:low, :north_top)),
+  :say(1, :low(:low, :north_longer)),
+  :say_together(
+    2,
+    :count(:s3, 0, :north, :cap, 2, :just_now),
+    :count(:s3, 1, :north, :mug, 1, :a_moment_ago),
+    :count(:s3, 2, :north, :pin, 0, :long_ago),
   ),
 ]
 

@@ -165,6 +165,24 @@ test "whatever the order of stands and runners, each runner ends up with the sam
   })
 }
 
+test "whatever the order of counts, deliveries and sales, runners see the same items run out" {
+  with_server(() => {
+    now = broker_time()
+    scripts = [
+      "LOW low north 600 1-5\n",
+      "COUNT a 1 north cap 9 {now - 50}\nCOUNT a 2 north mug 0 {now - 9}\nVOID a 2\n",
+      "COUNT b 1 north cap 1 {now - 90}\nCOUNT b 2 north mug 2 {now - 90}\n",
+      "SALE s 1 north cap 7 {now - 50}\nSALE s 2 north mug 5 {now - 20}\n",
+      "DELIVER c 1 north mug 4 {now - 30}\nDELIVER c 2 north cap 50 {now - 51}\n",
+      "SALE s 1 north cap 7 {now - 50}\nLOW low north 600 1-5\n",
+    ]
+    heard = simulate(only: [], () => tasks.map_index(6, i => send("client-{i}", scripts[i])))
+    for i in [0, 5] {
+      expect ranking_from(heard[i] + receive("client-{i}")) == ["1 mug", "2 cap"]
+    }
+  })
+}
+
 test "a runner that stops reading holds up nobody, and catches up when it reads again" {
   with_server(() => {
     _ = send("slow", "SUB top north 600 1-100\n")
@@ -248,6 +266,23 @@ test "subscriptions and rankings have quotas, and a client that leaves gives its
     close("client-0")
     wait(1s)
     expect send("ann", "SUB top north 60 1-5\n") == "OK\n"
+  })
+}
+
+test "LOW shares those quotas with SUB, and STOCK needs no room" {
+  with_server(() => {
+    take_every_ranking()
+    expect send("client-0", "LOW more zone-0 600 1-5\n") == "ERR too_many_subscriptions\n"
+    expect send("ann", "LOW low zone-0 600 1-5\n") == "ERR too_many_rankings\n"
+    expect send("client-0", "STOCK north 60 cap\nUNSUB n1\n") == "OK - 0\nOK\n"
+
+    // However many follow it, it's one ranking, until the last of them leaves.
+    for runner in ["ann", "bo"] { expect send(runner, "LOW low zone-0 600 1-5\n") == "OK\n" }
+    close("ann")
+    wait(1s)
+    expect send("cy", "SUB top north 60 1-5\n") == "ERR too_many_rankings\n"
+    expect send("bo", "UNSUB low\n") == "OK\n"
+    expect send("cy", "SUB top north 60 1-5\n") == "OK\n"
   })
 }
 

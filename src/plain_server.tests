@@ -36,9 +36,10 @@ pub fn PlainServer.reply_to(edit self, client: Int, line: Str) -> Text {
       @publish(words[0], "{stand} {receipt}", zone, item, quantity, time.to_int())
     ["VOID", stand, receipt] => @void("{stand} {receipt}")
     ["STOCK", zone, window, item] => @stock(zone, window, item)
-    ["SUB", name, zone, window, places] => @subscribe(client, name, zone, window, places)
+    ["SUB" | "LOW", name, zone, window, places] =>
+      @subscribe(client, words[0], name, zone, window, places)
     ["UNSUB", name] => @unsubscribe(client, name)
-    ["TIME" | "SALE" | "COUNT" | "DELIVER" | "VOID" | "STOCK" | "SUB" | "UNSUB", ..] =>
+    ["TIME" | "SALE" | "COUNT" | "DELIVER" | "VOID" | "STOCK" | "SUB" | "LOW" | "UNSUB", ..] =>
       "ERR bad_arguments"
     else => "ERR unknown_command"
   }
@@ -94,6 +95,7 @@ fn PlainServer.stock(self, zone: Str, seconds: Str, item: Str) -> Text {
 fn PlainServer.subscribe(
   edit self,
   client: Int,
+  verb: Str,
   name: Str,
   zone: Str,
   seconds: Str,
@@ -103,9 +105,10 @@ fn PlainServer.subscribe(
   [from, to] = places.split('-').list() else return "ERR bad_arguments"
   last = number_up_to(100, to) else return "ERR bad_arguments"
   first = number_up_to(last, from) else return "ERR bad_arguments"
+  if verb == "LOW" and zone == "*" { return "ERR bad_arguments" }
   if @find(client, name) is not none { return "ERR name_in_use" }
 
-  question = Question { zone, window, first, last }
+  question = Question { verb, zone, window, first, last }
   @subscriptions.push(Subscription { client, name, question, runner: Runner.new() })
   "OK"
 }

@@ -1,7 +1,7 @@
 // The lines that clients send, and the notices that they get. README.md describes them.
 import ./notices { Change, Place, Places }
 import ./reports { Kind, Name, Quantity, Report, ReportId, Second }
-import ./scopes { Area, Scope, Window }
+import ./scopes { Scope, Subject, Window }
 import ./shelves { Level, Shelf }
 
 pub const max_line_size = 512
@@ -29,7 +29,8 @@ pub fn parse(line: [u8]) -> Command {
     "DELIVER" => parse_report(:delivery, arguments)
     "VOID" => parse_void(arguments)
     "STOCK" => parse_stock(arguments)
-    "SUB" => parse_subscription(arguments)
+    "SUB" => parse_subscription(arguments, parse_best_sellers)
+    "LOW" => parse_subscription(arguments, parse_running_out)
     "UNSUB" => parse_unsubscription(arguments)
     else => fail BadLine.unknown_command
   }
@@ -71,16 +72,17 @@ fn parse_stock(arguments: [Str]) -> Command? {
 
 fn parse_window(text: Str) -> Window? { Window.of(try text.parse_digits(10)) }
 
-fn parse_subscription(arguments: [Str]) -> Command? {
+fn parse_subscription(arguments: [Str], parse_subject: fn(Str) -> Subject?) -> Command? {
   [name, zone, seconds, places] = arguments else return none
-  area: Area = if zone == "*" { :stadium } else { :zone(try Name.of(zone)) }
-  window = try parse_window(seconds)
-  :subscribe(
-    try Name.of(name),
-    Scope { subject: :best_sellers(area), window },
-    try parse_places(places),
-  )
+  scope = Scope { subject: try parse_subject(zone), window: try parse_window(seconds) }
+  :subscribe(try Name.of(name), scope, try parse_places(places))
 }
+
+fn parse_best_sellers(zone: Str) -> Subject? {
+  :best_sellers(if zone == "*" { :stadium } else { :zone(try Name.of(zone)) })
+}
+
+fn parse_running_out(zone: Str) -> Subject? { :running_out(try Name.of(zone)) }
 
 // Reads a range such as `1-5`.
 fn parse_places(text: Str) -> Places? {

@@ -61,13 +61,21 @@ expect parse("SUB last * 21600 100-100") == :subscribe(
   Places { first: 100, last: 100 },
 )
 
+expect parse("LOW low north 21600 2-9") == :subscribe(
+  "low",
+  Scope { subject: :running_out("north"), window: 21_600 },
+  Places { first: 2, last: 9 },
+)
+
+expect parse("LOW low * 600 1-5") fails :bad_arguments
 expect parse("UNSUB top") == :unsubscribe("top")
 expect parse("UNSUB") fails :bad_arguments
 
 test "a subscription's window and places have to be in range" {
-  expect parse("SUB top north {each("0", "21601", "10m")} 1-5") fails :bad_arguments
+  verb = each("SUB", "LOW")
+  expect parse("{verb} top north {each("0", "21601", "10m")} 1-5") fails :bad_arguments
   expect parse(
-    "SUB top north 600 {each("5", "0-5", "1-101", "5-4", "1-", "-5", "1-2-3")}"
+    "{verb} top north 600 {each("5", "0-5", "1-101", "5-4", "1-", "-5", "1-2-3")}"
   ) fails :bad_arguments
 }
 
@@ -87,6 +95,7 @@ test "any bytes after a verb are parsed or refused, without a panic" (rest: List
     "VOID ",
     "STOCK z 1 ",
     "SUB n z 1 ",
+    "LOW n z 1 ",
     "UNSUB ",
   )
   _ = parse(concat([verb, rest])) catch e {

@@ -37,6 +37,21 @@ fn time_of(word: Str, start: Int) -> Int {
   }
 }
 
+test "a shirt runs low, and is restocked" {
+  play("""
+    COUNT ann 1 north shirt 20 T-300
+    COUNT ann 2 north cap 100 T-300
+    SALE s 1 north cap 30 T-200
+    LOW low north 600 1-5
+    SALE s 2 north shirt 9 T-100
+    SALE s 3 north shirt 1 T-100      -> OK, NOTICE low arrive:shirt:1
+    STOCK north 600 shirt             -> OK 10 10
+    DELIVER ann 3 north shirt 50      -> OK, NOTICE low depart:shirt:1
+    STOCK north 600 shirt             -> OK 60 10
+    VOID ann 3                        -> OK, NOTICE low arrive:shirt:1
+    """)
+}
+
 test "lines from before the count, from its own second, and from another zone" {
   play("""
     COUNT ann 1 north cap 10 T-100
@@ -69,5 +84,71 @@ test "several counts, out of order, voided one by one" {
     STOCK north 60 cap                -> OK 45 0
     VOID ann 1
     STOCK north 600 cap               -> OK - 5
+    """)
+}
+
+test "the order of the places, beside a best-seller ranking of the same zone and window" {
+  play("""
+    COUNT ann 1 north bag 0 T-300
+    COUNT ann 2 north flag 6 T-300
+    COUNT ann 3 north cap 3 T-300
+    COUNT ann 4 north hat 4 T-300
+    COUNT ann 5 north mug 1 T-300
+    COUNT ann 6 north pin 5 T-300
+    SALE s 1 north flag 4 T-200
+    SALE s 2 north cap 2 T-200
+    SALE s 3 north hat 3 T-200
+    SALE s 4 north mug 3 T-200
+    SALE s 5 north pin 2 T-200
+    SALE s 6 north scarf 99 T-200
+    SUB top north 600 1-2             -> OK, NOTICE top arrive:scarf:1 arrive:flag:2
+    LOW low north 600 1-9             -> OK, NOTICE low arrive:mug:1 arrive:bag:2 arrive:hat:3 arrive:flag:4 arrive:cap:5
+    STOCK north 600 mug               -> OK -2 3
+    DELIVER ann 7 north hat 500       -> OK, NOTICE low depart:hat:3 move:flag:4:3 move:cap:5:4
+    """)
+}
+
+test "a sold-out cap stays until its delivery's second comes" {
+  play("""
+    COUNT ann 1 north cap 5 T-10
+    COUNT ann 2 north hat 3 T-10
+    SALE s 1 north cap 5 T
+    SALE s 2 north hat 2 T
+    DELIVER ann 3 north cap 12 T+8
+    LOW low north 5 1-5               -> OK, NOTICE low arrive:cap:1 arrive:hat:2
+    at T+5                            -> NOTICE low depart:hat:2
+    STOCK north 5 cap                 -> OK 0 0
+    at T+8                            -> NOTICE low depart:cap:1
+    STOCK north 5 cap                 -> OK 12 0
+    """)
+}
+
+test "a count is forgotten when it's six hours old" {
+  play("""
+    COUNT ann 1 north cap 0 T-21595
+    LOW low north 60 1-5              -> OK, NOTICE low arrive:cap:1
+    at T+5                            -> NOTICE low depart:cap:1
+    STOCK north 60 cap                -> OK - 0
+    VOID ann 1                        -> ERR unknown_sale
+    """)
+}
+
+test "repeats and refusals" {
+  play("""
+    COUNT ann 1 north cap 10 T-100
+    DELIVER ann 2 north cap 5 T-50
+    DELIVER ann 2 north cap 5
+    STOCK north 600 cap               -> OK 15 0
+    SALE ann 2 north cap 5 T-50       -> ERR conflict
+    COUNT ann 1 north cap 11 T-100    -> ERR conflict
+    COUNT ann 3 north cap 1 T-21600   -> ERR too_old
+    DELIVER ann 3 north cap 1 T+600   -> ERR in_the_future
+    DELIVER ann 3 north cap 0         -> ERR bad_arguments
+    STOCK * 600 cap                   -> ERR bad_arguments
+    LOW a * 600 1-5                   -> ERR bad_arguments
+    SUB a north 600 1-5
+    LOW a north 600 1-5               -> ERR name_in_use
+    UNSUB a
+    LOW a north 600 1-5
     """)
 }
