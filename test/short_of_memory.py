@@ -94,20 +94,28 @@ def sales_are_refused_but_voids_and_notices_go_on():
     assert stand.ask("SALE s 3 north pin 9") == ["OK"]
 
 
-def sales_from_a_fast_clock_cannot_overrun_memory_when_their_time_comes():
+def reports_from_a_fast_clock_cannot_overrun_memory_when_their_time_comes(follow, zone, verb, quantity):
     runners = [Client() for _ in range(8)]
     for n, runner in enumerate(runners):
-        subscriptions = [f"SUB n{i} * {600 + 32 * n + i} 1-1" for i in range(32)]
+        subscriptions = [f"{follow} n{i} {zone} {600 + 32 * n + i} 1-1" for i in range(32)]
         assert set(runner.ask(*subscriptions)) == {"OK"}
 
     # These are in no ranking yet, and then they enter all 256 at once.
     stand = Client()
     soon = int(stand.ask("TIME")[0].split()[1]) + 5
-    accepted = sell_until_refused(stand, lambda n: f"SALE s {n} north {n:064} 1 {soon}")
+    accepted = sell_until_refused(stand, lambda n: f"{verb} s {n} north {n:064} {quantity} {soon}")
     assert accepted > 400
     for runner in runners:
         assert [runner.hear() for _ in range(32)] == [f"NOTICE n{i} arrive:{0:064}:1" for i in range(32)]
     assert stand.ask("VOID s 1") == ["OK"]
+
+
+def stock_is_still_answered_when_ever_more_zones_use_up_the_memory(verb):
+    # Zones have no quota, and each has its own stock.
+    stand = Client()
+    assert stand.ask("COUNT c 1 north cap 7") == ["OK"]
+    assert sell_until_refused(stand, lambda n: f"{verb} s {n} zone-{n} cap 1") > 10_000
+    assert stand.ask("STOCK north 60 cap", "VOID c 1", "STOCK north 60 cap") == ["OK 7 0", "OK", "OK - 0"]
 
 
 def runners_stay_connected_when_their_empty_places_fill():
@@ -186,7 +194,12 @@ def a_full_broker_turns_away_newcomers_and_keeps_its_runners():
 with broker("32M"):
     sales_are_refused_but_voids_and_notices_go_on()
 with broker("64M"):
-    sales_from_a_fast_clock_cannot_overrun_memory_when_their_time_comes()
+    reports_from_a_fast_clock_cannot_overrun_memory_when_their_time_comes("SUB", "*", "SALE", 1)
+with broker("64M"):
+    reports_from_a_fast_clock_cannot_overrun_memory_when_their_time_comes("LOW", "north", "COUNT", 0)
+for verb in ["SALE", "COUNT", "DELIVER"]:
+    with broker("32M"):
+        stock_is_still_answered_when_ever_more_zones_use_up_the_memory(verb)
 with broker("56M"):
     runners_stay_connected_when_their_empty_places_fill()
 with broker("32M"):

@@ -1,0 +1,89 @@
+#!/usr/bin/env python3
+"""Follows eight zones' stock on the built broker, which has to keep up with a thousand sales a second."""
+import collections
+import fractions
+import os
+import random
+import socket
+import subprocess
+import time
+
+REMEMBERED, ITEMS, ZONES, NEW_SALES = 200_000, 500, 8, 10_000
+PORT = int(os.environ["PORT"])
+
+
+class Client:
+    def __init__(self):
+        self.socket = socket.create_connection(("127.0.0.1", PORT), timeout=60)
+        self.lines = self.socket.makefile("r")
+        self.places = collections.defaultdict(dict)  # by subscription, and then by item
+
+    def ask(self, commands):
+        replies = []
+        for start in range(0, len(commands), 1000):
+            batch = commands[start:start + 1000]
+            self.socket.sendall("".join(f"{command}\n" for command in batch).encode())
+            replies += [self.next_reply() for _ in batch]
+        return replies
+
+    def tell(self, commands):
+        assert set(self.ask(commands)) == {"OK"}
+
+    def next_reply(self):
+        while (line := self.lines.readline()).startswith("NOTICE"):
+            _, subscription, *changes = line.split()
+            places = self.places[subscription]
+            for kind, item, *numbers in (change.split(":") for change in changes):
+                assert places.pop(item, None) == (None if kind == "arrive" else int(numbers[0]))
+                if kind != "depart":
+                    places[item] = int(numbers[-1])
+        return line.strip()
+
+
+def trade(rng, pick_item):
+    client = Client()
+    now = int(client.ask(["TIME"])[0].split()[1])
+    shelves = [(f"zone-{zone}", f"item-{item}") for zone in range(ZONES) for item in range(ITEMS)]
+    left, sold = {shelf: rng.randrange(250) for shelf in shelves}, collections.Counter()
+
+    # Every sale is after the counts, and stays in the window for the whole test.
+    counts = [f"COUNT c {n} {zone} {item} {left[zone, item]} {now - 20_000}" for n, (zone, item) in enumerate(shelves)]
+
+    def sale(receipt, when):
+        shelf, quantity = (f"zone-{rng.randrange(ZONES)}", f"item-{pick_item()}"), rng.randint(1, 3)
+        left[shelf] -= quantity
+        sold[shelf] += quantity
+        return f"SALE s {receipt} {shelf[0]} {shelf[1]} {quantity} {when}"
+
+    client.tell([sale(n, now - rng.randrange(20_000)) for n in range(REMEMBERED)] + counts)
+    client.tell([f"LOW zone-{zone} zone-{zone} 21600 1-100" for zone in range(ZONES)])
+
+    sales = [sale(REMEMBERED + n, "") for n in range(NEW_SALES)]
+    start = time.monotonic()
+    client.tell(sales)
+    rate = NEW_SALES / (time.monotonic() - start)
+    print(f"{rate:.0f} sales a second", flush=True)
+    assert rate >= 1000
+
+    replies = client.ask([f"STOCK {zone} 21600 {item}" for zone, item in shelves])
+    assert replies == [f"OK {left[shelf]} {sold[shelf]}" for shelf in shelves]
+
+    def urgency(shelf):
+        return fractions.Fraction(left[shelf], sold[shelf]) if left[shelf] > 0 else 0, -sold[shelf], shelf
+
+    for zone in {zone for zone, _ in shelves}:
+        ranking = sorted((shelf for shelf in shelves if shelf[0] == zone and left[shelf] <= sold[shelf]), key=urgency)
+        assert client.places[zone] == {item: place for place, (_, item) in enumerate(ranking[:100], 1)}
+
+
+# Sales are spread over the items, and then they're all of one shirt.
+rng = random.Random(1)
+for pick_item in [lambda: rng.randrange(ITEMS), lambda: 0]:
+    server = subprocess.Popen([os.environ["PROGRAM"], "--listen", f"127.0.0.1:{PORT}"], stdout=subprocess.PIPE)
+    try:
+        assert server.stdout.readline().startswith(b"listening")
+        trade(rng, pick_item)
+        server.terminate()
+        assert server.wait(20) == 0
+    finally:
+        server.kill()
