@@ -318,6 +318,9 @@ fn roll_boards(
 // ## Runners
 
 pub fn Broker.level(self, shelf: Shelf, window: Window) -> Level {
+  // **Stock.** The answer is always that of a fresh reckoning.
+  claim result == @ledger.fresh_level(shelf, window, @now)
+
   @ledger.level(shelf, window, @now)
 }
 

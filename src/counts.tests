@@ -11,18 +11,18 @@ fn sample() -> Counts {
   counts
 }
 
-expect sample().latest(caps, Period { start: 0, end: 31 }) == Count { time: 30, quantity: 0 }
-expect sample().latest(caps, Period { start: 20, end: 30 }) == Count { time: 20, quantity: 5 }
-expect sample().latest(caps, Period { start: 21, end: 30 }) is none
+expect sample().latest(caps, 99, now: 30) == Count { time: 30, quantity: 0 }
+expect sample().latest(caps, 10, now: 29) == Count { time: 20, quantity: 5 }
+expect sample().latest(caps, 9, now: 29) is none
 
 // The next shelf's counts aren't taken for this one's.
-expect sample().latest(caps, Period { start: 0, end: 10 }) is none
-expect sample().latest(Shelf { zone: "north", item: "hat" }, Period { start: 0, end: 5 }) is none
+expect sample().latest(caps, 99, now: 9) is none
+expect sample().latest(Shelf { zone: "north", item: "hat" }, 99, now: 4) is none
 
 test "a count that was reported twice stands until both are taken away" {
   var counts = sample()
   for quantity in [5, 7] {
     counts.add(caps, Count { time: 20, quantity: 5 }, -1)
-    expect counts.latest(caps, Period { start: 0, end: 30 }) == Count { time: 20, quantity }
+    expect counts.latest(caps, 99, now: 29) == Count { time: 20, quantity }
   }
 }

@@ -1,11 +1,11 @@
 // The reports that the broker remembers, in order of time. Every ranking is counted from these.
-part proofs/ledger
+part levels, proofs/ledger
 
 import sorted
 import ./quotas { Quotas, max_sales }
 import ./reports { Name, Refusal, Report, ReportId, Second, max_quantity }
-import ./scopes { Area, Period, Window, max_window }
-import ./shelves { Level, Shelf }
+import ./scopes { Area, Period, Window, last_seconds, max_window }
+import ./shelves { Count, Level, Shelf, is_latest }
 import ./stock { Stock }
 
 // A voided report is kept, so that it isn't counted if its stand sends it again.
@@ -35,6 +35,17 @@ pub type Ledger {
   claim every entry in @by_time.entries() {
     entry.key == position(entry.value.id, entry.value.time)
       and @times.get(entry.value.id) == entry.value.time
+  }
+
+  // The stock is always what the records add up to.
+  claim every shelf: Shelf, period: Period {
+    @stock.sales.units(shelf, period) == @sold(:zone(shelf.zone), period, shelf.item)
+  }
+  claim every shelf: Shelf, period: Period {
+    @stock.deliveries.units(shelf, period) == @delivered(shelf, period)
+  }
+  claim every shelf: Shelf, count: Count {
+    @stock.counts.copies_of(shelf, count) == @times_counted(shelf, count)
   }
 
 pub fn Ledger.new() -> Ledger { Ledger {} }
@@ -89,50 +100,6 @@ pub fn Ledger.totals(self, area: Area, period: Period) -> Map<Text, Int> {
   totals
 }
 
-pub fn Ledger.level(self, shelf: Shelf, window: Window, now: Second) -> Level {
-  @stock.level(shelf, window, now)
-}
-
-pub fn Ledger.levels(
-  self,
-  zone: Name,
-  items: [Text],
-  window: Window,
-  now: Second,
-) -> Map<Text, Level> {
-  var levels = Map<Text, Level>()
-  for item in items { levels[item] = @level(Shelf { zone, item }, window, now) }
-
-  levels
-}
-
-// The items whose levels in a zone may differ between two times. As the clock moves, a report only
-// makes a difference when its second comes, when it leaves the window and when it's forgotten.
-pub fn Ledger.items_changing(
-  self,
-  zone: Name,
-  window: Window,
-  from: Second,
-  to: Second,
-) -> List<Text> {
-  var items = Set<Text>()
-  ages: [Int; 3] = [0, window, max_window]
-  for age in ages {
-    crossing = Period { start: min(from, to) - age + 1, end: max(from, to) - age + 1 }
-    @add_items_reported(zone, crossing, edit items)
-  }
-
-  items.keys()
-}
-
-fn Ledger.add_items_reported(self, zone: Name, period: Period, edit items: Set<Text>) {
-  start: Position = (period.start, "", "")
-  end: Position = (period.end, "", "")
-  for entry in @by_time.iter().at_least(start).less_than(end) {
-    if entry.value.report.zone == zone { items.add(entry.value.report.item) }
-  }
-}
-
 pub fn Ledger.find(self, id: ReportId) -> read Record? {
   @by_time.get(position(id, try @times.get(id)))
 }
@@ -177,6 +144,8 @@ pub fn Ledger.add(edit self, record: Record) {
       == (old self).sold(area, period, item) + units_in(record, area, period, item)
   }
 
+  claim differs_only_by(old self, self, record)
+
   @times[record.id] = record.time
   @records_by_item.increment(record.report.item)
   @stock.add(record.report, record.time, 1)
@@ -190,6 +159,8 @@ pub fn Ledger.void(edit self, record: Record) {
     @sold(area, period, item)
       == (old self).sold(area, period, item) - units_in(record, area, period, item)
   }
+
+  claim differs_only_by(old self, self, record)
 
   @stock.add(record.report, record.time, -1)
   _ = @by_time.put(position(record.id, record.time), Record { ..record, is_voided: true })
@@ -208,6 +179,7 @@ pub fn Ledger.forget_before(edit self, time: Int) {
     }
   }
 
+  claim has_same_stock_from(old self, self, time)
   claim @size() <= (old self).size() and @items().size() <= (old self).items().size()
 
   while @by_time.first() is some(oldest) and oldest.value.time < time {
@@ -218,11 +190,35 @@ pub fn Ledger.forget_before(edit self, time: Int) {
         or (@find(id) is none and (old self).find(id) is some(record) and record.time < time)
     }
 
-    if not oldest.value.is_voided { @stock.add(oldest.value.report, oldest.value.time, -1) }
-    @times.swap_remove(oldest.value.id)
-    item = oldest.value.report.item
-    @records_by_item[item] -= 1
-    if @records_by_item[item] == 0 { @records_by_item.swap_remove(item) }
-    _ = @by_time.pop_first()
+    invariant every area: Area, period: Period, item: Text {
+      if period.start >= time {
+        @sold(area, period, item) == (old self).sold(area, period, item)
+      }
+    }
+
+    invariant has_same_stock_from(old self, self, time)
+
+    @forget_oldest()
   }
+}
+
+fn Ledger.forget_oldest(edit self) {
+  proved require @by_time.size > 0
+  spec record = (old @by_time).entries()[0].value
+  claim @by_time.size < (old @by_time).size and @records_by_item.size <= (old @records_by_item).size
+  claim (old self).find(record.id) == record and @find(record.id) is none
+  claim every id: ReportId { id == record.id or @find(id) == (old self).find(id) }
+  claim every area: Area, period: Period, item: Text {
+    @sold(area, period, item)
+      == (old self).sold(area, period, item) - units_in(record, area, period, item)
+  }
+
+  claim has_same_stock_from(old self, self, record.time + 1)
+
+  oldest = (@by_time.pop_first() else return).value
+  if not oldest.is_voided { @stock.add(oldest.report, oldest.time, -1) }
+  @times.swap_remove(oldest.id)
+  item = oldest.report.item
+  @records_by_item[item] -= 1
+  if @records_by_item[item] == 0 { @records_by_item.swap_remove(item) }
 }

@@ -2,20 +2,59 @@
 // item doesn't visit any other's.
 import ./counts { Counts }
 import ./flow { Flow }
-import ./reports { Report, Second, Sign }
+import ./quotas { max_sales }
+import ./reports { Kind, Report, Second, Sign }
 import ./scopes { Period, Window, max_window, last_seconds }
-import ./shelves { Count, Level, Shelf }
+import ./shelves { Count, Level, Shelf, is_latest, max_shelf_units }
 
 pub type Stock {
-  sales: Flow = Flow.new(),
-  deliveries: Flow = Flow.new(),
-  counts: Counts = Counts.new(),
+  pub readonly sales: Flow = Flow.new(),
+  pub readonly deliveries: Flow = Flow.new(),
+  pub readonly counts: Counts = Counts.new(),
 }
 
 pub fn Stock.new() -> Stock { Stock {} }
 
 // Adds a report, or takes it away.
 pub fn Stock.add(edit self, report: Report, time: Second, sign: Sign) {
+  spec shelf_reported = Shelf { zone: report.zone, item: report.item }
+  spec change = if sign == 1 { report.quantity } else { -report.quantity }
+  spec counted = Count { time, quantity: report.quantity }
+
+  proved require every period: Period {
+    if report.kind is :sale and period.has(time) {
+      0 <= @sales.units(shelf_reported, period) + change <= max_shelf_units
+    }
+  }
+
+  proved require every period: Period {
+    if report.kind is :delivery and period.has(time) {
+      0 <= @deliveries.units(shelf_reported, period) + change <= max_shelf_units
+    }
+  }
+
+  proved require if report.kind is :count {
+    0 <= @counts.copies_of(shelf_reported, counted) + sign <= max_sales
+  }
+
+  claim every other: Shelf, period: Period {
+    is_added = report.kind is :sale and other == shelf_reported and period.has(time)
+    @sales.units(other, period)
+      == (old @sales).units(other, period) + if is_added { change } else { 0 }
+  }
+
+  claim every other: Shelf, period: Period {
+    is_added = report.kind is :delivery and other == shelf_reported and period.has(time)
+    @deliveries.units(other, period)
+      == (old @deliveries).units(other, period) + if is_added { change } else { 0 }
+  }
+
+  claim every other: Shelf, count: Count {
+    is_added = report.kind is :count and other == shelf_reported and count == counted
+    @counts.copies_of(other, count)
+      == (old @counts).copies_of(other, count) + if is_added { sign } else { 0 }
+  }
+
   shelf = Shelf { zone: report.zone, item: report.item }
   match report.kind {
     :sale => @sales.add(shelf, time, sign * report.quantity)
@@ -29,7 +68,7 @@ pub fn Stock.level(self, shelf: Shelf, window: Window, now: Second) -> Level {
 }
 
 fn Stock.left(self, shelf: Shelf, now: Second) -> Int? {
-  count = try @counts.latest(shelf, last_seconds(max_window, now))
+  count = try @counts.latest(shelf, max_window, now)
   since = Period { start: count.time, end: now + 1 }
   count.quantity + @deliveries.total(shelf, since) - @sales.total(shelf, since)
 }
