@@ -2,7 +2,7 @@
 import ./notices { Change, Places, View, has_no_repeats, max_place }
 import ./reports { Name }
 import ./shelves { Level }
-import ./shortages { Shortages }
+import ./shortages { Shortage, Shortages, is_soonest, shortage_at }
 import ./tally { Tally, is_top, max_units }
 
 pub type ClientId = distinct Int
@@ -13,6 +13,8 @@ pub data Subscriber { client: ClientId, name: Name }
 pub type Standings = best_sellers(Tally) | running_out(Shortages)
 
 fn Standings.top(self) -> List<Text> {
+  claim @is_led_by(result)
+
   match self {
     :best_sellers(tally) => tally.top(max_place)
     :running_out(shortages) => shortages.top(max_place)
@@ -22,7 +24,7 @@ fn Standings.top(self) -> List<Text> {
 spec fn Standings.is_led_by(self, leaders: [Text]) -> Bool {
   match self {
     :best_sellers(tally) => is_top(leaders, max_place, item => tally.units_of(item))
-    :running_out(_) => has_no_repeats(leaders)
+    :running_out(shortages) => is_soonest(leaders, max_place, item => shortages.of(item))
   }
 }
 
@@ -47,6 +49,10 @@ pub fn Board.of_best_sellers(totals: Map<Text, Int>) -> Board {
 
 pub fn Board.of_shortages(levels: Map<Text, Level>) -> Board {
   claim result.views.is_empty() and result.standings is :running_out(_)
+  claim every item: Text {
+    result.shortage_of(item)
+      == if levels.get(item) is some(level) { shortage_at(level) } else { none }
+  }
 
   var board = Board { standings: :running_out(Shortages.new()) }, nobody = Set<ClientId>()
   board.set_levels(levels, edit nobody)
@@ -56,6 +62,10 @@ pub fn Board.of_shortages(levels: Map<Text, Level>) -> Board {
 // A best seller's total.
 pub spec fn Board.units_of(self, item: Text) -> Int {
   if @standings is :best_sellers(tally) { tally.units_of(item) } else { 0 }
+}
+
+pub spec fn Board.shortage_of(self, item: Text) -> Shortage? {
+  if @standings is :running_out(shortages) { shortages.of(item) } else { none }
 }
 
 pub fn Board.item_count(self) -> Size {
@@ -176,14 +186,19 @@ pub spec fn total_of(totals: Map<Text, Int>, item: Text) -> Int { totals.get(ite
 // Gives these items their new levels, in a ranking of what's running out.
 pub fn Board.set_levels(edit self, levels: Map<Text, Level>, edit to_wake: Set<ClientId>) {
   proved require @standings is :running_out(_)
-  claim @standings is :running_out(_)
+  claim @standings is :running_out(_) and every item: Text {
+    @shortage_of(item)
+      == if levels.get(item) is some(level) {
+        shortage_at(level)
+      } else {
+        (old self).shortage_of(item)
+      }
+  }
+
   claim wakes_enough(old self, self, to_wake) and to_wake.has_all(old to_wake)
 
   if levels.is_empty() { return }
-  if edit @standings is :running_out(shortages) {
-    for item, level in levels { shortages.set(item, level) }
-  }
-
+  if edit @standings is :running_out(shortages) { shortages.set_all(levels) }
   rerank(@standings, edit @leaders, @views, edit to_wake)
 }
 

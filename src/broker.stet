@@ -7,6 +7,7 @@ import ./quotas { Quotas }
 import ./reports { Refusal, Report, ReportId, Second, Sign }
 import ./scopes { Area, Period, Scope, Window, last_seconds, max_window }
 import ./shelves { Level, Shelf }
+import ./shortages { Shortage, is_soonest, shortage_at }
 import ./tally { is_top, max_units }
 
 const max_seconds_ahead = 60  // how far a stand's clock may be ahead of the broker's
@@ -33,17 +34,27 @@ spec fn is_fresh(board: Board, scope: Scope, reports: Ledger, now: Second) -> Bo
     :best_sellers(area) => board.standings is :best_sellers(_) and every item: Text {
       board.units_of(item) == reports.sold(area, scope.period_at(now), item)
     }
-    :running_out(_) => board.standings is :running_out(_)
+    :running_out(zone) => board.standings is :running_out(_) and every item: Text {
+      board.shortage_of(item) == fresh_shortage(reports, Shelf { zone, item }, scope.window, now)
+    }
   }
 }
 
+spec fn fresh_shortage(reports: Ledger, shelf: Shelf, window: Window, now: Second) -> Shortage? {
+  shortage_at(reports.fresh_level(shelf, window, now))
+}
+
 // Whether this is the ranking that a fresh count gives. Only one can be, as `only_one_is_top`
-// shows.
+// and `only_one_is_soonest` show.
 spec fn Broker.is_fresh_ranking(self, scope: Scope, ranking: [Text]) -> Bool {
   match scope.subject {
     :best_sellers(area) =>
       is_top(ranking, max_place, item => @ledger.sold(area, scope.period_at(@now), item))
-    :running_out(_) => true
+    :running_out(zone) => is_soonest(
+      ranking,
+      max_place,
+      item => fresh_shortage(@ledger, Shelf { zone, item }, scope.window, @now),
+    )
   }
 }
 
@@ -145,6 +156,7 @@ pub fn Broker.publish(
 
   record = Record { id, report, time }
   @ledger.add(record)
+  proof ledger.other_shelves_keep_their_levels(old @ledger, @ledger, record, @now)
   add_to_boards(edit @boards, @ledger, @now, record, 1)
 }
 
@@ -181,6 +193,7 @@ pub fn Broker.void(edit self, id: ReportId) -> Set<ClientId> {
   record = copy (@ledger.find(id) else fail Refusal.unknown_sale)
   if record.is_voided { return Set() }
   @ledger.void(record)
+  proof ledger.other_shelves_keep_their_levels(old @ledger, @ledger, record, @now)
   add_to_boards(edit @boards, @ledger, @now, record, -1)
 }
 
@@ -200,22 +213,46 @@ fn add_to_boards(
   claim every scope, board in boards { is_fresh(board, scope, reports, now) }
   claim misses_nobody(old boards, boards, result)
 
-  Report { kind, zone, item, quantity } = record.report
   var to_wake = Set<ClientId>()
   for scope, edit board in boards {
-    match scope.subject {
-      :best_sellers(area) => {
-        if kind is :sale and area.has(zone) and scope.period_at(now).has(record.time) {
-          board.add(item, sign * quantity, edit to_wake)
-        }
-      }
-      :running_out(its_zone) => if its_zone == zone {
-        board.set_levels(reports.levels(zone, [item], scope.window, now), edit to_wake)
+    invariant every each_scope, each_board in boards {
+      if _rest.has(each_scope) {
+        identical(each_board, (old boards)[each_scope])
+      } else {
+        is_fresh(each_board, each_scope, reports, now)
       }
     }
+
+    add_to_board(edit board, scope, reports, now, record, sign, edit to_wake)
   }
 
   to_wake
+}
+
+fn add_to_board(
+  edit board: Board,
+  scope: Scope,
+  reports: Ledger,
+  now: Second,
+  record: Record,
+  sign: Sign,
+  edit to_wake: Set<ClientId>,
+) {
+  proved require not record.is_voided and lacks_only(board, scope, reports, now, record, sign)
+  claim is_fresh(board, scope, reports, now)
+  claim wakes_enough(old board, board, to_wake) and to_wake.has_all(old to_wake)
+
+  Report { kind, zone, item, quantity } = record.report
+  match scope.subject {
+    :best_sellers(area) => {
+      if kind is :sale and area.has(zone) and scope.period_at(now).has(record.time) {
+        board.add(item, sign * quantity, edit to_wake)
+      }
+    }
+    :running_out(its_zone) => if its_zone == zone {
+      board.set_levels(reports.levels(zone, [item], scope.window, now), edit to_wake)
+    }
+  }
 }
 
 // Whether the board would be fresh, but for this one record.
@@ -233,7 +270,11 @@ spec fn lacks_only(
       board.units_of(item) + (if sign == 1 { units } else { -units })
         == reports.sold(area, scope.period_at(now), item)
     }
-    :running_out(_) => board.standings is :running_out(_)
+    :running_out(zone) => board.standings is :running_out(_) and every item: Text {
+      shelf = Shelf { zone, item }
+      record.is_about(shelf)
+        or board.shortage_of(item) == fresh_shortage(reports, shelf, scope.window, now)
+    }
   }
 }
 
@@ -263,6 +304,7 @@ pub fn Broker.set_time(edit self, now: Second) -> Set<ClientId> {
   to_wake = roll_boards(edit @boards, @ledger, @now, now)
   @now = now
   @ledger.forget_before(oldest_kept(now))
+  proof ledger.forgetting_keeps_the_levels(old @ledger, @ledger, now)
   to_wake
 }
 

@@ -1,5 +1,5 @@
 // The reports that the broker remembers, in order of time. Every ranking is counted from these.
-part levels, proofs/ledger
+part levels, proofs/ledger, proofs/levels
 
 import sorted
 import ./quotas { Quotas, max_sales }
@@ -113,7 +113,21 @@ pub spec fn Ledger.items(self) -> SpecSet<Text> {
   SpecSet.of(@records_by_item.keys())
 }
 
-pub fn Ledger.item_list(self) -> List<Text> { @records_by_item.keys() }
+pub fn Ledger.item_list(self) -> List<Text> {
+  claim every shelf: Shelf, now: Second { result.has(shelf.item) or @left(shelf, now) is none }
+
+  prove every shelf: Shelf, count: Count {
+    if @times_counted(shelf, count) > 0 { @records_by_item.has(shelf.item) }
+  } by {
+    prove any entry in @by_time.entries() { entry.value.report.item == shelf.item }
+  }
+
+  prove every shelf: Shelf, now: Second {
+    @records_by_item.has(shelf.item) or @latest_count(shelf, now) is none
+  }
+
+  @records_by_item.keys()
+}
 
 pub fn Ledger.item_count(self) -> Size {
   claim result == @items().size()

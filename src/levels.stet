@@ -120,6 +120,11 @@ pub fn Ledger.levels(
   window: Window,
   now: Second,
 ) -> Map<Text, Level> {
+  claim every item: Text {
+    result.get(item)
+      == if items.has(item) { some(@fresh_level(Shelf { zone, item }, window, now)) } else { none }
+  }
+
   var levels = Map<Text, Level>()
   for item in items { levels[item] = @level(Shelf { zone, item }, window, now) }
 
@@ -135,20 +140,52 @@ pub fn Ledger.items_changing(
   from: Second,
   to: Second,
 ) -> List<Text> {
+  claim every item: Text {
+    shelf = Shelf { zone, item }
+    result.has(item) or @fresh_level(shelf, window, from) == @fresh_level(shelf, window, to)
+  }
+
   var items = Set<Text>()
-  ages: [Int; 3] = [0, window, max_window]
-  for age in ages {
-    crossing = Period { start: min(from, to) - age + 1, end: max(from, to) - age + 1 }
-    @add_items_reported(zone, crossing, edit items)
+  @add_items_reported(zone, reaching_age(0, from, to), edit items)
+  @add_items_reported(zone, reaching_age(window, from, to), edit items)
+  @add_items_reported(zone, reaching_age(max_window, from, to), edit items)
+  prove every item: Text {
+    if not items.has(item) {
+      @fresh_level(Shelf { zone, item }, window, from)
+        == @fresh_level(Shelf { zone, item }, window, to)
+    }
+  } by {
+    quiet_shelf_keeps_its_level(self, Shelf { zone, item }, window, from, to)
   }
 
   items.keys()
 }
 
+type Age = Int where 0 <= it <= max_window
+
+// The seconds that are at least this old at one of the times, and not at the other.
+fn reaching_age(age: Age, from: Second, to: Second) -> Period {
+  Period { start: min(from, to) - age + 1, end: max(from, to) - age + 1 }
+}
+
 fn Ledger.add_items_reported(self, zone: Name, period: Period, edit items: Set<Text>) {
+  claim items.has_all(old items)
+  claim every entry in @by_time.entries() {
+    if entry.value.report.zone == zone and period.has(entry.value.time) {
+      items.has(entry.value.report.item)
+    }
+  }
+
   start: Position = (period.start, "", "")
   end: Position = (period.end, "", "")
   for entry in @by_time.iter().at_least(start).less_than(end) {
+    invariant _rest.is_valid() and not _rest.is_reversed() and items.has_all(old items)
+    invariant every other in @by_time.entries() {
+      if other.value.report.zone == zone and period.has(other.value.time) {
+        items.has(other.value.report.item) or sorted.has_entry(_rest.entries(), other)
+      }
+    }
+
     if entry.value.report.zone == zone { items.add(entry.value.report.item) }
   }
 }

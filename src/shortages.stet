@@ -120,3 +120,23 @@ pub fn Shortages.set(edit self, item: Text, level: Level) {
   @items[item] = after
   _ = @order.put(position(item, after), ())
 }
+
+pub fn Shortages.set_all(edit self, levels: Map<Text, Level>) {
+  claim every item: Text {
+    @of(item)
+      == if levels.get(item) is some(level) { shortage_at(level) } else { (old self).of(item) }
+  }
+
+  for item, level in levels {
+    invariant every other: Text {
+      @of(other)
+        == if levels.get(other) is some(its_level) and not _rest.has(other) {
+          shortage_at(its_level)
+        } else {
+          (old self).of(other)
+        }
+    }
+
+    @set(item, level)
+  }
+}
