@@ -4,7 +4,7 @@ import ./board { Board, ClientId, Subscriber, wakes_enough }
 import ./ledger { Ledger, Record, units_in }
 import ./notices { Change, Places, View, applied, is_in_order, is_real, max_place }
 import ./quotas { Quotas }
-import ./reports { Refusal, Report, ReportId, Second, Sign }
+import ./reports { Name, Refusal, Report, ReportId, Second, Sign }
 import ./scopes { Area, Period, Scope, Window, last_seconds, max_window }
 import ./shelves { Level, Shelf }
 import ./shortages { Shortage, is_soonest, shortage_at }
@@ -83,6 +83,27 @@ spec fn leaves_others(before: Broker, after: Broker, scope: Scope, subscriber: S
     }
 }
 
+// **Late reports.** A sale or a delivery from before its shelf's latest count changes nothing
+// that's left.
+spec fn respects_the_count(before: Broker, after: Broker, record: Record) -> Bool {
+  every shelf: Shelf {
+    is_before_count =
+      before.ledger.latest_count(shelf, before.now) is some(count) and record.time < count.time
+    if is_before_count and record.report.kind is not :count {
+      after.ledger.left(shelf, after.now) == before.ledger.left(shelf, before.now)
+    }
+  }
+}
+
+// **Best sellers.** Their boards are untouched, along with all that their subscribers are due.
+spec fn leaves_best_sellers(before: Map<Scope, Board>, after: Map<Scope, Board>) -> Bool {
+  every scope, board in after {
+    if scope.subject is :best_sellers(_) {
+      before.get(scope) is some(earlier) and identical(board, earlier)
+    }
+  }
+}
+
 pub fn Broker.new(now: Second, quotas: Quotas = Quotas {}) -> Broker { Broker { now, quotas } }
 
 // ## Stands
@@ -134,6 +155,8 @@ pub fn Broker.publish(
     }
   }
 
+  claim respects_the_count(old self, self, added)
+  claim if report.kind is not :sale { leaves_best_sellers(old @boards, @boards) }
   claim if fails or not is_new { identical(self, old self) }
   claim every other: ReportId {
     other == id or @ledger.find(other) == (old @ledger).find(other)
@@ -157,6 +180,7 @@ pub fn Broker.publish(
   record = Record { id, report, time }
   @ledger.add(record)
   proof ledger.other_shelves_keep_their_levels(old @ledger, @ledger, record, @now)
+  proof ledger.only_counts_change_the_count(old @ledger, @ledger, record, @now)
   add_to_boards(edit @boards, @ledger, @now, record, 1)
 }
 
@@ -173,6 +197,11 @@ pub fn Broker.void(edit self, id: ReportId) -> Set<ClientId> {
         @ledger.sold(area, period, item)
           == (old @ledger).sold(area, period, item) - units_in(sold, area, period, item)
       }
+  }
+
+  claim if (old @ledger).find(id) is some(voided) {
+    respects_the_count(old self, self, voided)
+      and if voided.report.kind is not :sale { leaves_best_sellers(old @boards, @boards) }
   }
 
   // It never hides demand in a period when the sale didn't happen.
@@ -194,6 +223,7 @@ pub fn Broker.void(edit self, id: ReportId) -> Set<ClientId> {
   if record.is_voided { return Set() }
   @ledger.void(record)
   proof ledger.other_shelves_keep_their_levels(old @ledger, @ledger, record, @now)
+  proof ledger.only_counts_change_the_count(old @ledger, @ledger, record, @now)
   add_to_boards(edit @boards, @ledger, @now, record, -1)
 }
 
@@ -212,9 +242,11 @@ fn add_to_boards(
 
   claim every scope, board in boards { is_fresh(board, scope, reports, now) }
   claim misses_nobody(old boards, boards, result)
+  claim if record.report.kind is not :sale { leaves_best_sellers(old boards, boards) }
 
   var to_wake = Set<ClientId>()
   for scope, edit board in boards {
+    invariant if record.report.kind is not :sale { leaves_best_sellers(old boards, boards) }
     invariant every each_scope, each_board in boards {
       if _rest.has(each_scope) {
         identical(each_board, (old boards)[each_scope])
@@ -241,6 +273,9 @@ fn add_to_board(
   proved require not record.is_voided and lacks_only(board, scope, reports, now, record, sign)
   claim is_fresh(board, scope, reports, now)
   claim wakes_enough(old board, board, to_wake) and to_wake.has_all(old to_wake)
+  claim if scope.subject is :best_sellers(_) and record.report.kind is not :sale {
+    identical(board, old board)
+  }
 
   Report { kind, zone, item, quantity } = record.report
   match scope.subject {
@@ -452,4 +487,27 @@ pub fn Broker.take_notice(edit self, scope: Scope, subscriber: Subscriber) -> Li
 
   edit board = @boards.get(scope) else return none
   board.take_notice(subscriber)
+}
+
+// ## What would hurt a runner
+
+pub proof fn Broker.points_at_the_right_shelves(self, zone: Name, window: Window, item: Text) {
+  spec scope = Scope { subject: :running_out(zone), window }
+
+  require @boards.has(scope)
+
+  spec leaders = @boards[scope].leaders
+  spec left = @ledger.left(Shelf { zone, item }, @now)
+
+  // An empty shelf is only left out if every place is taken by another empty one.
+  claim if left is some(units) and units <= 0 and not leaders.has(item) {
+    leaders.size == max_place and every other in leaders {
+      @ledger.left(Shelf { zone, item: other }, @now) is some(its_units) and its_units <= 0
+    }
+  }
+
+  // Nobody is sent to a shelf that hasn't been counted, or that would outlast another such window.
+  claim if leaders.has(item) {
+    left is some(units) and units <= @ledger.sold(:zone(zone), last_seconds(window, @now), item)
+  }
 }

@@ -65,6 +65,20 @@ pub proof fn other_shelves_keep_their_levels(
   }
 }
 
+// Nor does a sale or a delivery change which count is the latest.
+pub proof fn only_counts_change_the_count(
+  before: Ledger,
+  after: Ledger,
+  record: Record,
+  now: Second,
+) {
+  require differs_only_by(before, after, record)
+  claim every shelf: Shelf {
+    record.report.kind is :count
+      or after.latest_count(shelf, now) == before.latest_count(shelf, now)
+  }
+}
+
 // Records that are six hours old make no difference to any shelf.
 pub proof fn forgetting_keeps_the_levels(before: Ledger, after: Ledger, now: Second) {
   require has_same_stock_from(before, after, now - max_window + 1)
