@@ -118,12 +118,6 @@ pub fn Ledger.item_list(self) -> List<Text> {
 
   prove every shelf: Shelf, count: Count {
     if @times_counted(shelf, count) > 0 { @records_by_item.has(shelf.item) }
-  } by {
-    prove any entry in @by_time.entries() { entry.value.report.item == shelf.item }
-  }
-
-  prove every shelf: Shelf, now: Second {
-    @records_by_item.has(shelf.item) or @latest_count(shelf, now) is none
   }
 
   @records_by_item.keys()

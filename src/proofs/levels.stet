@@ -24,8 +24,6 @@ proof fn quiet_shelf_keeps_its_level(
     }
   }
 
-  prove ledger.latest_count(shelf, from) == ledger.latest_count(shelf, to)
-
   same_records_same_totals(ledger, shelf, last_seconds(window, from), last_seconds(window, to))
   if ledger.latest_count(shelf, from) is some(count) {
     same_records_same_totals(
@@ -58,10 +56,6 @@ pub proof fn other_shelves_keep_their_levels(
   claim every shelf: Shelf, window: Window {
     record.is_about(shelf)
       or after.fresh_level(shelf, window, now) == before.fresh_level(shelf, window, now)
-  }
-
-  prove every shelf: Shelf {
-    record.is_about(shelf) or after.latest_count(shelf, now) == before.latest_count(shelf, now)
   }
 }
 

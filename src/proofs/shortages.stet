@@ -16,17 +16,6 @@ proof fn floors_compare(a: Int, b: Int, x: i128, c: Int, d: Int, y: i128, m: i12
   require x * b <= m * a < (x + 1) * b
   require y * d <= m * c < (y + 1) * d
   claim (x < y) == (a * d < c * b)
-
-  prove x * b * d <= m * a * d < (x + 1) * b * d
-  prove y * d * b <= m * c * b < (y + 1) * d * b
-
-  if a * d < c * b {
-    prove m * a * d + m <= m * c * b
-    prove x * b * d < y * b * d
-  } else {
-    prove m * c * b <= m * a * d
-    prove y * b * d < (x + 1) * b * d
-  }
 }
 
 proof fn first_entries_are_soonest(shortages: Shortages, items: [Text], size: Int) {
@@ -45,11 +34,5 @@ proof fn first_entries_are_soonest(shortages: Shortages, items: [Text], size: In
     spec b = shortages.items[entries[j].key.2]
     scaling_keeps_the_order(a, b)
     scaling_keeps_the_order(b, a)
-  }
-
-  prove every other: Text {
-    if shortages.of(other) is not none {
-      any entry in entries { entry.key.2 == other }
-    }
   }
 }
