@@ -76,13 +76,35 @@ def trade(rng, pick_item):
         assert client.places[zone] == {item: place for place, (_, item) in enumerate(ranking[:100], 1)}
 
 
+def follow_a_busy_zone_with_every_ranking():
+    # Each item sells in every second, so each tick has every ranking work out every level again.
+    stand, items = Client(), 20
+    start = int(stand.ask(["TIME"])[0].split()[1]) - 21_000
+    stand.tell([f"COUNT c {n} north item-{n} 0 {start}" for n in range(items)])
+    stand.tell([f"SALE s {n} north item-{n % items} 1 {start + n // items}" for n in range(items * 21_060)])
+    runners = [Client() for _ in range(8)]
+    for n, runner in enumerate(runners):
+        runner.tell([f"LOW n{i} north {20_000 + 32 * n + i} 1-5" for i in range(32)])
+
+    # A sale reaches all 256 of them. Adding up every second each time would take over 10 ms.
+    began = time.monotonic()
+    stand.tell([f"SALE t {n} north item-{n % items} 1" for n in range(1000)])
+    seconds = time.monotonic() - began
+    print(f"a thousand sales that reach every ranking: {seconds:.2f} s", flush=True)
+    assert seconds < 8
+
+
 # Sales are spread over the items, and then they're all of one shirt.
 rng = random.Random(1)
-for pick_item in [lambda: rng.randrange(ITEMS), lambda: 0]:
+for trial in [
+    lambda: trade(rng, lambda: rng.randrange(ITEMS)),
+    lambda: trade(rng, lambda: 0),
+    follow_a_busy_zone_with_every_ranking,
+]:
     server = subprocess.Popen([os.environ["PROGRAM"], "--listen", f"127.0.0.1:{PORT}"], stdout=subprocess.PIPE)
     try:
         assert server.stdout.readline().startswith(b"listening")
-        trade(rng, pick_item)
+        trial()
         server.terminate()
         assert server.wait(20) == 0
     finally:
