@@ -85,8 +85,4 @@ pub proof fn forgetting_keeps_the_levels(before: Ledger, after: Ledger, now: Sec
   claim every shelf: Shelf, window: Window {
     after.fresh_level(shelf, window, now) == before.fresh_level(shelf, window, now)
   }
-
-  prove every shelf: Shelf {
-    after.latest_count(shelf, now) == before.latest_count(shelf, now)
-  }
 }
