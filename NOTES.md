@@ -24,8 +24,8 @@ The owner has accepted each of these.
   and subscribe. One stand that reports 10,000 made-up items keeps any new item out for six hours,
   even if it voids them. The broker belongs on a private network.
 - **Room is first come, first served.** When memory is short, runners can get every new report
-  refused, which is an exception to rule 6. With 1 GB, that takes 233 empty rankings and 10,000
-  items, or 414 connections that follow all the places they can.
+  refused, which is an exception to rule 6. With 1 GB, that takes about 230 empty rankings and
+  10,000 items, or about 410 connections that follow all the places they can.
 - **Nothing survives a restart.** A stand can safely send its reports and voids again, with their
   times, to refill the broker.
 - **A notice has no deadline.** Everyone waits while the windows move, and so does a shutdown.
