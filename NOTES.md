@@ -42,8 +42,9 @@ The owner has accepted each of these.
 - Voided reports count toward the quotas until they're forgotten.
 - When memory is short, new reports and subscriptions are refused. Repeats, voids, notices and
   `STOCK` still work. Each ranking of either kind counts as if it already held every remembered
-  item, at 320 bytes each, since the clock could bring them all into it. Each subscription counts for
-  560 bytes a place, on top of what it holds.
+  item, at 320 bytes each, since the clock could bring them all into it. So a subscription that would
+  start a ranking is refused unless that much is free, even while one that shares a ranking is
+  accepted. Each subscription counts for 560 bytes a place, on top of what it holds.
 - Rankings and what's left follow the machine's clock, even when it's set back.
 - Commands and names are case-sensitive, and a line has at most 512 bytes.
 - An item that's pushed down a place has moved.

@@ -359,6 +359,13 @@ pub fn Broker.totals_to_come(self) -> Int {
   count
 }
 
+// The most totals that a subscription to this scope could add, now or as time passes.
+pub fn Broker.totals_to_follow(self, scope: Scope) -> Size {
+  claim result == if @boards.has(scope) { 0 } else { @ledger.items().size() }
+
+  if @boards.has(scope) { 0 } else { @ledger.item_count() }
+}
+
 fn roll_boards(
   edit boards: Map<Scope, Board>,
   reports: Ledger,

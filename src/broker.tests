@@ -197,6 +197,20 @@ test "room is kept for each item that a ranking doesn't have yet" {
   expect broker.totals_to_come() == 2
 }
 
+test "a new ranking needs room for every item, and a shared one needs none" {
+  var broker = broker_with([north(60)])
+  broker.ring_up(1, "cap", 1)
+  broker.ring_up(2, "mug", 1, kickoff + 5)
+  expect broker.totals_to_follow(north(60)) == 0
+  expect broker.totals_to_follow(north(600)) == 2
+
+  // It takes one total now, and room is kept for the other.
+  before = broker.totals_to_come()
+  broker.subscribe(north(600), runner("long"), Places { first: 1, last: 1 })
+  expect broker.totals_to_follow(north(600)) == 0
+  expect broker.totals_to_come() == before + 1
+}
+
 test "room is kept for each subscription's places, until it ends" {
   var broker = broker_with([north(60), north(600)])
   broker.subscribe(north(60), runner("rest"), Places { first: 91, last: 100 })

@@ -46,7 +46,7 @@ fn Session.find(self, name: Name) -> Size? {
 fn Session.subscribe(edit self, name: Name, scope: Scope, places: Places) {
   if @find(name) is not none { fail Refusal.name_in_use }
   if @subscriptions.size >= max_subscriptions { fail Refusal.too_many_subscriptions }
-  if not has_memory() { fail Refusal.out_of_memory }
+  if not has_memory(wanted: scope) { fail Refusal.out_of_memory }
 
   subscription = Subscription { scope, subscriber: Subscriber { client: @client, name } }
   Hub.subscribe(scope, subscription.subscriber, places)
@@ -54,8 +54,11 @@ fn Session.subscribe(edit self, name: Name, scope: Scope, places: Places) {
 }
 
 // The quotas may allow more than a small machine has room for. A sale that's ahead of the clock
-// takes little now, and much more when it enters the rankings.
-fn has_memory() -> Bool { config.has_memory_for_growth(Hub.memory_to_come()) }
+// takes little now, and much more when it enters the rankings. A subscription that starts a ranking
+// can take megabytes at once.
+fn has_memory(wanted: Scope? = none) -> Bool {
+  config.has_memory_for_growth(Hub.memory_to_come(wanted))
+}
 
 pub fn Session.has_notices(self) -> Bool {
   @subscriptions.any(subscription => Hub.has_notice(subscription.scope, subscription.subscriber))

@@ -68,17 +68,17 @@ def sales_are_refused_but_voids_and_notices_go_on():
     assert runner.hear() == "NOTICE top arrive:cap:1 arrive:mug:2"
 
     def filler(receipt):
-        return f"SALE {0:064} {receipt:064} south {receipt % 9000:064} 1"
+        return f"SALE {0:064} {receipt:064} south {receipt % 300} 1"
 
     # The runtime's measure of memory wavers by some 100 KB, so the first refusal isn't final. To
-    # get well past it, give up a ranking's 3 MB, fill half of that, and take the ranking again.
-    assert runner.ask("SUB spare east 600 1-5") == ["OK"]
-    accepted = sell_until_refused(stand, filler)
-    assert accepted > 10_000
-    assert runner.ask("UNSUB spare") == ["OK"]
-    for receipt in range(accepted, accepted + 2000):
-        assert stand.ask(filler(receipt)) == ["OK"]
-    assert runner.ask("SUB spare east 600 1-5") == ["OK"]
+    # get well past it, void items with short names out of many rankings. The room that's then kept
+    # for them to come back is over 1 MB more than they took.
+    assert set(stand.ask(*[f"SALE west {n} west {n} 1" for n in range(300)])) == {"OK"}
+    spares = Client()
+    for i in range(32):
+        assert spares.ask_past_notices(f"SUB n{i} west {600 + i} 1-1") == "OK"
+    assert sell_until_refused(stand, filler) > 10_000
+    assert set(stand.ask(*[f"VOID west {n}" for n in range(300)])) == {"OK"}
 
     assert stand.ask("SALE s 3 north pin 9", "SUB more north 600 1-5") == ["ERR out_of_memory"] * 2
     assert stand.ask("SALE s 1 north cap 2", "SALE s 1 north cap 3") == ["OK", "ERR conflict"]
@@ -90,8 +90,33 @@ def sales_are_refused_but_voids_and_notices_go_on():
     assert set(stand.ask(*[f"VOID {0:064} {receipt:064}" for receipt in range(1000)])) == {"OK"}
 
     # Rankings that are given up make room again.
-    assert runner.ask("UNSUB top", "UNSUB spare") == ["OK", "OK"]
+    for i in range(32):
+        assert spares.ask_past_notices(f"UNSUB n{i}") == "OK"
     assert stand.ask("SALE s 3 north pin 9") == ["OK"]
+
+
+def a_new_ranking_is_refused_unless_there_is_room_for_every_item(follow, verb, quantity):
+    stand, runner = Client(), Client()
+    for n in range(10_000):
+        assert stand.ask(f"{verb} s {n} north {n:064} {quantity}") == ["OK"]
+    assert runner.ask_past_notices(f"{follow} first north 600 1-1") == "OK"
+
+    def filler(receipt):
+        return f"SALE {0:064} {receipt:064} south {0:064} 1"
+
+    # Leave room for about half of a ranking's 3 MB.
+    assert runner.ask_past_notices(f"{follow} spare east 600 1-1") == "OK"
+    accepted = sell_until_refused(stand, filler)
+    assert runner.ask("UNSUB spare") == ["OK"]
+    for receipt in range(accepted, accepted + 2000):
+        assert stand.ask(filler(receipt)) == ["OK"]
+
+    assert runner.ask(f"{follow} second north 601 1-1") == ["ERR out_of_memory"]
+
+    # What's left is enough to share a ranking, and to go on selling.
+    assert runner.ask(f"{follow} second north 600 1-1") == ["OK"]
+    assert runner.hear() == f"NOTICE second arrive:{0:064}:1"
+    assert stand.ask(filler(accepted + 2000)) == ["OK"]
 
 
 def reports_from_a_fast_clock_cannot_overrun_memory_when_their_time_comes(follow, zone, verb, quantity):
@@ -193,6 +218,10 @@ def a_full_broker_turns_away_newcomers_and_keeps_its_runners():
 
 with broker("32M"):
     sales_are_refused_but_voids_and_notices_go_on()
+with broker("32M"):
+    a_new_ranking_is_refused_unless_there_is_room_for_every_item("SUB", "SALE", 1)
+with broker("32M"):
+    a_new_ranking_is_refused_unless_there_is_room_for_every_item("LOW", "COUNT", 0)
 with broker("64M"):
     reports_from_a_fast_clock_cannot_overrun_memory_when_their_time_comes("SUB", "*", "SALE", 1)
 with broker("64M"):
