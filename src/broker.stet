@@ -4,7 +4,7 @@ import ./board { Board, ClientId, Subscriber, wakes_enough }
 import ./ledger { Ledger, Record, units_in }
 import ./notices { Change, Places, View, applied, is_in_order, is_real, max_place }
 import ./quotas { Quotas }
-import ./reports { Name, Refusal, Report, ReportId, Second, Sign }
+import ./reports { Name, Part, Refusal, Report, ReportId, Second, Sign }
 import ./scopes { Area, Period, Scope, Window, last_seconds, max_window }
 import ./shelves { Level, Shelf }
 import ./shortages { Shortage, is_soonest, shortage_at }
@@ -142,7 +142,7 @@ pub fn Broker.publish(
   // **Repeats.** A remembered receipt is accepted for the same report, even if that was voided or
   // the broker is full. With any other report or time, it's a conflict.
   claim if (old @ledger).find(id) is some(earlier) {
-    is_repeat = earlier.report == report and earlier.time == (stand_time else earlier.time)
+    is_repeat = earlier.original() == report and earlier.time == (stand_time else earlier.time)
     if is_repeat { succeeds } else { fails :conflict }
   }
 
@@ -167,7 +167,7 @@ pub fn Broker.publish(
 
   if @ledger.find(id) is some(earlier) {
     is_same_time = stand_time is none or stand_time == earlier.time
-    if earlier.report != report or not is_same_time { fail Refusal.conflict }
+    if earlier.original() != report or not is_same_time { fail Refusal.conflict }
     return Set()
   }
 
@@ -225,6 +225,21 @@ pub fn Broker.void(edit self, id: ReportId) -> Set<ClientId> {
   proof ledger.other_shelves_keep_their_levels(old @ledger, @ledger, record, @now)
   proof ledger.only_counts_change_the_count(old @ledger, @ledger, record, @now)
   add_to_boards(edit @boards, @ledger, @now, record, -1)
+}
+
+// Cancels some of a sale's units, or all that remain if there are no more than that. A void has no
+// receipt of its own, so one with the same quantity as an earlier one is taken for a repeat.
+pub fn Broker.void_part(edit self, id: ReportId, part: Part) -> Set<ClientId> {
+  record = copy (@ledger.find(id) else fail Refusal.unknown_sale)
+  if record.report.kind is not :sale { fail Refusal.not_a_sale }
+  if part > record.original().quantity { fail Refusal.too_many_units }
+  if record.is_voided or record.voided_parts.has(part) { return Set() }
+  if part >= record.report.quantity { return @void(id) }
+
+  @ledger.void_part(record, part)
+  proof ledger.other_shelves_keep_their_levels(old @ledger, @ledger, record, @now)
+  proof ledger.only_counts_change_the_count(old @ledger, @ledger, record, @now)
+  add_to_boards(edit @boards, @ledger, @now, record.only(part), -1)
 }
 
 // Brings the boards up to date with a record that the ledger has just gained, or voided.

@@ -96,6 +96,71 @@ test "subscriptions to different places share a board, until the last of them en
   expect broker.boards.is_empty()
 }
 
+// ## Voiding part of a sale
+
+fn Broker.caps_sold(self) -> Int { @level(Shelf { zone: "north", item: "cap" }, 600).sold }
+
+test "different parts add up, and each counts once however often it's sent" {
+  var broker = Broker.new(kickoff)
+  broker.ring_up(1, "cap", 12)
+  for (part, remaining) in [(2, 10), (2, 10), (1, 9), (2, 9), (5, 4), (5, 4), (1, 4)] {
+    _ = broker.void_part(receipt(1), u32(part))
+    expect broker.caps_sold() == remaining
+  }
+}
+
+test "a part that's all that remains, or more, takes nothing from another sale" {
+  var broker = broker_with([north(600)])
+  broker.ring_up(1, "cap", 5)
+  broker.ring_up(2, "cap", 7)
+  _ = broker.void_part(receipt(1), 3)
+  _ = broker.void_part(receipt(1), u32(each(2, 4, 5)))
+  expect broker.caps_sold() == 7
+
+  _ = broker.void_part(receipt(1), u32(each(1..=5)))
+  expect broker.void_part(receipt(1), 6) fails :too_many_units
+  expect broker.caps_sold() == 7
+}
+
+test "a partly voided sale is repeated as it was rung up, and gets no units back" {
+  var broker = Broker.new(kickoff)
+  broker.ring_up(1, "cap", 12)
+  _ = broker.void_part(receipt(1), 1)
+  broker.ring_up(1, "cap", 12)
+  expect broker.ring_up(1, "cap", 11) fails :conflict
+  expect broker.caps_sold() == 11
+
+  _ = broker.void(receipt(1))
+  broker.ring_up(1, "cap", 12)
+  expect broker.caps_sold() == 0
+}
+
+test "a receipt's parts are forgotten with its sale" {
+  var broker = Broker.new(kickoff)
+  for round in 1..=2 {
+    broker.ring_up(1, "cap", 3)
+    _ = broker.void_part(receipt(1), 1)
+    expect broker.caps_sold() == 2
+    _ = broker.set_time(kickoff + round * 21_600)
+    expect broker.void_part(receipt(1), 1) fails :unknown_sale
+  }
+}
+
+test "a count or a delivery can only be voided whole, even once it has been" {
+  var broker = Broker.new(kickoff)
+  report = Report { kind: each(Kind.count, Kind.delivery), zone: "north", item: "cap", quantity: 2 }
+  _ = broker.publish(receipt(1), report, none, has_memory: true)
+  if each(false, true) { _ = broker.void(receipt(1)) }
+  expect broker.void_part(receipt(1), u32(each(1..=3))) fails :not_a_sale
+}
+
+test "part of a sale can be voided when the quotas are full" {
+  var broker = Broker.new(kickoff, Quotas { sales: 1, items: 1 })
+  broker.ring_up(1, "cap", 1_000_000)
+  _ = broker.void_part(receipt(1), 999_999)
+  expect broker.caps_sold() == 1
+}
+
 // ## Times
 
 test "a sale can be as old as the longest window, and up to a minute ahead" {

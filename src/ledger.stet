@@ -3,13 +3,39 @@ part levels, proofs/ledger, proofs/levels
 
 import sorted
 import ./quotas { Quotas, max_sales }
-import ./reports { Name, Refusal, Report, ReportId, Second, max_quantity }
+import ./reports { Name, Part, Refusal, Report, ReportId, Second, max_quantity }
 import ./scopes { Area, Period, Window, last_seconds, max_window }
 import ./shelves { Count, Level, Shelf, is_latest }
 import ./stock { Stock }
 
-// A voided report is kept, so that it isn't counted if its stand sends it again.
-pub data Record { id: ReportId, report: Report, time: Second, is_voided: Bool = false }
+// A voided report is kept, so that it isn't counted if its stand sends it again. So is each part
+// that's voided of a sale, whose report then has just the units that remain.
+pub data Record {
+  id: ReportId,
+  report: Report,
+  time: Second,
+  is_voided: Bool = false,
+  voided_parts: List<Part> = [],
+} where report.quantity + voided_parts.sum(part => Int(part)) <= max_quantity
+
+// The report as its stand sent it.
+pub fn Record.original(self) -> Report {
+  Report { ..@report, quantity: @report.quantity + @voided_parts.sum(part => Int(part)) }
+}
+
+// What stands of a sale once this part is voided.
+pub fn Record.without(self, part: Part) -> Record {
+  proved require part < @report.quantity
+  claim result.original() == @original()
+
+  report = Report { ..@report, quantity: @report.quantity - part }
+  Record { ..self, report, voided_parts: @voided_parts + [part] }
+}
+
+// This part of a sale, as if it had been sold by itself.
+pub fn Record.only(self, part: Part) -> Record {
+  Record { id: @id, report: Report { ..@report, quantity: part }, time: @time }
+}
 
 // A record's time, stand and receipt.
 type Position = (Int, Text, Text)
@@ -172,6 +198,21 @@ pub fn Ledger.void(edit self, record: Record) {
 
   @stock.add(record.report, record.time, -1)
   _ = @by_time.put(position(record.id, record.time), Record { ..record, is_voided: true })
+}
+
+pub fn Ledger.void_part(edit self, record: Record, part: Part) {
+  proved require @find(record.id) == record and not record.is_voided
+  proved require record.report.kind is :sale and part < record.report.quantity
+  claim @find(record.id) == record.without(part)
+  claim every area: Area, period: Period, item: Text {
+    @sold(area, period, item)
+      == (old self).sold(area, period, item) - units_in(record.only(part), area, period, item)
+  }
+
+  claim differs_only_by(old self, self, record)
+
+  @stock.add(record.only(part).report, record.time, -1)
+  _ = @by_time.put(position(record.id, record.time), record.without(part))
 }
 
 // Drops the records from before `time`.
