@@ -8,7 +8,7 @@ import tasks
 import ./board { ClientId, Subscriber }
 import ./broker { Broker }
 import ./notices { Change, Places }
-import ./reports { Refusal, Report, ReportId, Second }
+import ./reports { Part, Refusal, Report, ReportId, Second }
 import ./scopes { Scope, Window }
 import ./shelves { Level, Shelf }
 
@@ -27,6 +27,7 @@ pub shared port Hub = LiveBroker {
   new_client,
   publish,
   void,
+  void_part,
   level,
   subscribe,
   unsubscribe,
@@ -87,6 +88,12 @@ pub fn LiveBroker.void(edit self, id: ReportId) fails Refusal {
   claim Broker.void(_, id) called
 
   wake(@broker.void(id))
+}
+
+pub fn LiveBroker.void_part(edit self, id: ReportId, part: Part) fails Refusal {
+  claim Broker.void_part(_, id, part) called
+
+  wake(@broker.void_part(id, part))
 }
 
 pub fn LiveBroker.level(self, shelf: Shelf, window: Window) -> Level {

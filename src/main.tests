@@ -73,6 +73,22 @@ test "a void needs a sale from the same stand, and can be sent again" {
   })
 }
 
+test "when tills race to void parts of a sale, each part counts once" {
+  with_server(() => {
+    _ = send("stand", "SALE s1 1 north cap 12\nSALE s1 2 north mug 6\n")
+    heard = send("ann", "SUB top north 600 1-2\n")
+    scripts = [
+      "VOID s1 1 1\nVOID s1 1 4\n",
+      "VOID s1 1 4\nVOID s1 1 2\n",
+      "VOID s1 1 2\nVOID s1 1 1\n",
+    ]
+    replies = simulate(only: [], () => tasks.map_index(3, i => send("till-{i}", scripts[i])))
+    expect replies.all(reply => reply == "OK\nOK\n")
+    expect send("stand", "STOCK north 600 cap\n") == "OK - 5\n"
+    expect ranking_from(heard + receive("ann")) == ["1 mug", "2 cap"]
+  })
+}
+
 test "a stand can say when a sale happened, within reason" {
   with_server(() => {
     now = broker_time()
@@ -245,6 +261,18 @@ test "stands can refill a restarted broker by sending everything again" {
 
     expect send("stand again", log + log) == "OK\n".repeat(8)
     expect send("ann", "SUB top north 60 1-5\n") == "OK\nNOTICE top arrive:mug:1\n"
+  })
+}
+
+test "a refill that's sent twice leaves a partly voided sale as it was" {
+  with_server(() => {
+    log = "SALE s1 1 north cap 12 {broker_time() - 99}\nVOID s1 1 1\nVOID s1 1 3\n"
+    stock = "STOCK north 600 cap\n"
+    expect send("stand", log + stock) == "OK\n".repeat(3) + "OK - 8\n"
+    kill()
+    start([])
+
+    expect send("stand again", log + log + stock) == "OK\n".repeat(6) + "OK - 8\n"
   })
 }
 

@@ -1,6 +1,6 @@
 // The lines that clients send, and the notices that they get. README.md describes them.
 import ./notices { Change, Place, Places }
-import ./reports { Kind, Name, Quantity, Report, ReportId, Second }
+import ./reports { Kind, Name, Part, Quantity, Report, ReportId, Second }
 import ./scopes { Scope, Subject, Window }
 import ./shelves { Level, Shelf }
 
@@ -10,6 +10,7 @@ pub type Command =
   | time
   | publish(id: ReportId, report: Report, time: Second?)
   | void(id: ReportId)
+  | void_part(id: ReportId, part: Part)
   | stock(shelf: Shelf, window: Window)
   | subscribe(name: Name, scope: Scope, places: Places)
   | unsubscribe(name: Name)
@@ -57,8 +58,13 @@ fn parse_report(kind: Kind, arguments: [Str]) -> Command? {
 }
 
 fn parse_void(arguments: [Str]) -> Command? {
-  [stand, receipt] = arguments else return none
-  :void(try parse_id(stand, receipt))
+  [stand, receipt, ..] = arguments else return none
+  id = try parse_id(stand, receipt)
+  match arguments[2..] {
+    [] => :void(id)
+    [units] => :void_part(id, try Part.of(try units.parse_digits(10)))
+    else => none
+  }
 }
 
 fn parse_id(stand: Str, receipt: Str) -> ReportId? {

@@ -26,6 +26,17 @@ test "only a count can be of nothing" {
   }
 }
 
+test "a void's quantity runs from one to a million, and ends the line" {
+  for quantity in [1, 1_000_000] {
+    expect parse("VOID s r {quantity}") is :void_part(id, part)
+      and id == ReportId { stand: "s", receipt: "r" }
+      and part == quantity
+  }
+
+  bad = each("0", "-1", "+1", "1.5", "1000001", "4294967297", "99999999999999999999", "1 1")
+  expect parse("VOID s r {bad}") fails :bad_arguments
+}
+
 test "a name is up to 64 plain characters" {
   _ = parse("SALE s r north {"x".repeat(64)} 1")
   bad: Text = each("x".repeat(65), "a:b", "é", "*", "a\0b")
@@ -93,6 +104,7 @@ test "any bytes after a verb are parsed or refused, without a panic" (rest: List
     "COUNT s r z i ",
     "DELIVER s r z i ",
     "VOID ",
+    "VOID s r ",
     "STOCK z 1 ",
     "SUB n z 1 ",
     "LOW n z 1 ",

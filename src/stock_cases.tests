@@ -1,5 +1,5 @@
-// The owner's cases for stock, each on a fresh broker and one connection. T is the broker's time as
-// a case begins. A line with no arrow gets OK and no notice.
+// The owner's cases for stock and for voiding part of a sale, each on a fresh broker and one
+// connection. T is the broker's time as a case begins. A line with no arrow gets OK and no notice.
 import server/scenarios { checkpoint, wait, write_bytes }
 import ./main
 
@@ -150,5 +150,81 @@ test "repeats and refusals" {
     LOW a north 600 1-5               -> ERR name_in_use
     UNSUB a
     LOW a north 600 1-5
+    """)
+}
+
+// ## Voiding part of a sale
+
+test "one of three scarves comes back and the tie goes by name, and then the rest is voided" {
+  play("""
+    SALE s 1 north scarf 3 T-100
+    SALE s 2 north cap 2 T-100
+    SUB top north 600 1-2             -> OK, NOTICE top arrive:scarf:1 arrive:cap:2
+    VOID s 1 1                        -> OK, NOTICE top move:cap:2:1 move:scarf:1:2
+    STOCK north 600 scarf             -> OK - 2
+    VOID s 1                          -> OK, NOTICE top depart:scarf:2
+    STOCK north 600 scarf             -> OK - 0
+    """)
+}
+
+test "one of twelve comes back after twenty minutes, and nobody's places change" {
+  play("""
+    SALE s 1 north scarf 12 T-1200
+    SALE s 2 north cap 4 T-100
+    SUB ten north 600 1-5             -> OK, NOTICE ten arrive:cap:1
+    SUB hour * 3600 1-5               -> OK, NOTICE hour arrive:scarf:1 arrive:cap:2
+    VOID s 1 1
+    STOCK north 3600 scarf            -> OK - 11
+    STOCK north 600 scarf             -> OK - 0
+    """)
+}
+
+test "a shelf is no longer running out once some of a sale comes back" {
+  play("""
+    COUNT ann 1 north shirt 10 T-300
+    SALE s 1 north shirt 6 T-200
+    LOW low north 600 1-5             -> OK, NOTICE low arrive:shirt:1
+    VOID s 1 2                        -> OK, NOTICE low depart:shirt:1
+    STOCK north 600 shirt             -> OK 6 4
+    """)
+}
+
+test "the rest of a sale leaves the window when the sale would have" {
+  play("""
+    SALE s 1 north cap 5 T
+    SUB top north 5 1-5               -> OK, NOTICE top arrive:cap:1
+    VOID s 1 4
+    STOCK north 5 cap                 -> OK - 1
+    at T+5                            -> NOTICE top depart:cap:1
+    STOCK north 5 cap                 -> OK - 0
+    """)
+}
+
+test "a void of the whole quantity, and of a sale that's already cancelled" {
+  play("""
+    SALE s 1 north cap 3 T-100
+    SALE s 2 north hat 2 T-100
+    SUB top north 600 1-5             -> OK, NOTICE top arrive:cap:1 arrive:hat:2
+    VOID s 2 2                        -> OK, NOTICE top depart:hat:2
+    VOID s 1                          -> OK, NOTICE top depart:cap:1
+    VOID s 1 1
+    VOID s 1 4                        -> ERR too_many_units
+    STOCK north 600 cap               -> OK - 0
+    """)
+}
+
+test "voids with a quantity that are refused" {
+  play("""
+    COUNT ann 1 north cap 10 T-300
+    DELIVER ann 2 north cap 5 T-200
+    SALE s 1 north cap 3 T-100
+    VOID s 1 0                        -> ERR bad_arguments
+    VOID s 1 1 1                      -> ERR bad_arguments
+    VOID s 9 1000001                  -> ERR bad_arguments
+    VOID s 9 1                        -> ERR unknown_sale
+    VOID ann 1 1                      -> ERR not_a_sale
+    VOID ann 2 6                      -> ERR not_a_sale
+    VOID s 1 4                        -> ERR too_many_units
+    STOCK north 600 cap               -> OK 12 3
     """)
 }
