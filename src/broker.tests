@@ -504,3 +504,54 @@ test "after every step, stock and its rankings match a fresh reckoning" (steps: 
     }
   }
 }
+
+// ## Parts, against a broker that sold only what remains
+
+type SaleNumber = Int where 0 <= it < 3
+type SmallPart = u32 where 1 <= it <= 6
+type Comeback = void_part(SaleNumber, SmallPart) | move_clock(Seconds)
+
+// Each has its item, its quantity and its time.
+const large_sales: List<(Name, Quantity, Second)> = [
+  ("cap", 9, kickoff - 2),
+  ("mug", 12, kickoff),
+  ("cap", 6, kickoff + 2),
+]
+
+const short_scopes: List<Scope> = [
+  Scope { subject: :best_sellers(:stadium), window: 4 },
+  Scope { subject: :running_out("north"), window: 4 },
+]
+
+fn broker_that_sold(quantities: [Int]) -> Broker {
+  var broker = broker_with(short_scopes)
+  for number, (item, _, time) in large_sales {
+    count = Report { kind: :count, zone: "north", item, quantity: 14 }
+    _ = broker.publish(receipt(100 + number), count, kickoff - 1, has_memory: true)
+    if quantities[number] > 0 { broker.ring_up(number, item, quantities[number], time) }
+  }
+
+  broker
+}
+
+test "after parts are voided, it's as if only the rest had been sold" (steps: List<Comeback>) {
+  var remaining: List<Int> = large_sales.map(sale => sale.1), sent = Set<(Int, u32)>()
+  var broker = broker_that_sold(remaining)
+  for step in steps {
+    match step {
+      :void_part(number, part) => {
+        if sent.add((number, part)) { remaining[number] -= part }
+        _ = broker.void_part(receipt(number), part)
+      }
+      :move_clock(seconds) => { _ = broker.set_time(broker.now + seconds) }
+    }
+
+    var twin = broker_that_sold(remaining)
+    _ = twin.set_time(broker.now)
+    for scope in short_scopes { expect broker.leaders(scope) == twin.leaders(scope) }
+    for item in ["cap", "mug"] {
+      shelf = Shelf { zone: "north", item }
+      expect broker.level(shelf, 4) == twin.level(shelf, 4)
+    }
+  }
+}

@@ -65,6 +65,9 @@ type Line =
   | delivery(Stand, Receipt, Zone, Item, FewOrNone, Offset?)
   | repeat_last_report
   | void(Stand, Receipt)
+  | void_part(Stand, Receipt, FewOrNone)
+  | large_sale(Offset?)
+  | void_of_large_sale(FewOrNone?)
   | stock(Zone, Item, Span)
   | subscribe(SubscriptionName, Interest)
   | low(SubscriptionName, Interest)
@@ -94,6 +97,10 @@ fn Conversation.text_of(edit self, line: Line) -> Text {
       @report("DELIVER {stand.name} {receipt} {zone.name} {item.name} {quantity}", offset)
     :repeat_last_report => @last_report
     :void(stand, receipt) => "VOID {stand.name} {receipt}"
+    :void_part(stand, receipt, quantity) => "VOID {stand.name} {receipt} {quantity}"
+    :large_sale(offset) => @report("SALE large 1 north cap 5", offset)
+    :void_of_large_sale(none) => "VOID large 1"
+    :void_of_large_sale(some(quantity)) => "VOID large 1 {quantity}"
     :stock(zone, item, span) => "STOCK {zone.name} {span.seconds} {item.name}"
     :subscribe(name, interest) => "SUB {name.name} {interest.words}"
     :low(name, interest) => "LOW {name.name} {interest.words}"
@@ -199,10 +206,25 @@ const opening: List<Step> = [
   ),
 ]
 
-test "every reply and notice is what a plain server would send" (steps: List<Step>) {
+fn converse(steps: [Step]) {
   scenarios.run(main.main, settings: ["--listen", "127.0.0.1:8090"], () => {
     now = checkpoint().at / 1000
     var conversation = Conversation { plain: PlainServer.new(now), now }
     for step in opening + steps { conversation.take_step(step) }
   })
+}
+
+test "every reply and notice is what a plain server would send" (steps: List<Step>) {
+  converse(steps)
+}
+
+// Drawn lines seldom void one sale several times, so here every other step does.
+test "so it is while a sale comes back bit by bit" (steps: List<(FewOrNone, Step)>) {
+  var all: List<Step> = [:say(2, :large_sale(:just_now))]
+  for (quantity, step) in steps {
+    all.push(:say_together(2, :void_of_large_sale(quantity), :stock(:north, :cap, :longest), :time))
+    all.push(step)
+  }
+
+  converse(all)
 }

@@ -6,10 +6,14 @@ const six_hours = 21_600
 
 data Subscription { client: Int, name: Text, question: Question, runner: Runner }
 
+// A void with a quantity. The same one again is a repeat.
+data HandedBack { receipt: Text, units: Int }
+
 pub type PlainServer {
   now: Int,
   reports: List<PlainReport> = [],  // Each receipt here begins with its stand.
   voided: List<Text> = [],
+  handed_back: List<HandedBack> = [],
   subscriptions: List<Subscription> = [],
 }
 
@@ -35,6 +39,7 @@ pub fn PlainServer.reply_to(edit self, client: Int, line: Str) -> Text {
     ["SALE" | "COUNT" | "DELIVER", stand, receipt, zone, item, quantity, time] =>
       @publish(words[0], "{stand} {receipt}", zone, item, quantity, time.to_int())
     ["VOID", stand, receipt] => @void("{stand} {receipt}")
+    ["VOID", stand, receipt, quantity] => @void_units("{stand} {receipt}", quantity)
     ["STOCK", zone, window, item] => @stock(zone, window, item)
     ["SUB" | "LOW", name, zone, window, places] =>
       @subscribe(client, words[0], name, zone, window, places)
@@ -71,6 +76,7 @@ fn PlainServer.publish(
   if @now - time >= six_hours { return "ERR too_old" }
   if time - @now > 60 { return "ERR in_the_future" }
   @voided.retain(forgotten => forgotten != receipt)
+  @handed_back.retain(forgotten => forgotten.receipt != receipt)
   @reports.push(PlainReport { verb, receipt, zone, item, quantity, time })
   "OK"
 }
@@ -81,8 +87,26 @@ fn PlainServer.void(edit self, receipt: Text) -> Text {
   "OK"
 }
 
+fn PlainServer.void_units(edit self, receipt: Text, quantity: Str) -> Text {
+  units = number_up_to(1_000_000, quantity) else return "ERR bad_arguments"
+  sale = @reports.first_where(report => report.receipt == receipt) else return "ERR unknown_sale"
+  if sale.verb != "SALE" { return "ERR not_a_sale" }
+  if units > sale.quantity { return "ERR too_many_units" }
+  @handed_back.push_unique(HandedBack { receipt, units })
+  "OK"
+}
+
+// The reports as they'd be if only the remaining units had been sold.
 fn PlainServer.unvoided(self) -> List<PlainReport> {
-  @reports.filter(report => not @voided.has(report.receipt))
+  var standing = List<PlainReport>()
+  for report in @reports.filter(each_one => not @voided.has(each_one.receipt)) {
+    units = @handed_back.filter(void => void.receipt == report.receipt).sum(void => void.units)
+    if units == 0 or units < report.quantity {
+      standing.push(PlainReport { ..report, quantity: report.quantity - units })
+    }
+  }
+
+  standing
 }
 
 fn PlainServer.stock(self, zone: Str, seconds: Str, item: Str) -> Text {
