@@ -28,13 +28,27 @@ pub fn Record.without(self, part: Part) -> Record {
   proved require part < @report.quantity
   claim result.original() == @original()
 
-  report = Report { ..@report, quantity: @report.quantity - part }
-  Record { ..self, report, voided_parts: @voided_parts + [part] }
+  // A list that grew by itself would take up to twice the memory.
+  var voided_parts = List<Part>()
+  voided_parts.reserve(@voided_parts.size + 1)
+  voided_parts.extend(@voided_parts)
+  voided_parts.push(part)
+  Record { ..self, report: Report { ..@report, quantity: @report.quantity - part }, voided_parts }
 }
 
 // This part of a sale, as if it had been sold by itself.
 pub fn Record.only(self, part: Part) -> Record {
   Record { id: @id, report: Report { ..@report, quantity: part }, time: @time }
+}
+
+// The most memory that a report's voided parts can take. They all differ and leave a unit standing,
+// so there are no more of them than there are terms in 1 + 2 + … below its quantity.
+fn bytes_for_parts(report: Report) -> Int {
+  claim 0 <= result <= 8000
+
+  if report.kind is not :sale or report.quantity == 1 { return 0 }
+  most_parts = ((8 * report.quantity - 7).isqrt() - 1) / 2
+  16 + 5 * most_parts  // Each takes 4, and the allocator rounds up.
 }
 
 // A record's time, stand and receipt.
@@ -46,6 +60,7 @@ pub type Ledger {
   times: Map<ReportId, Second> = Map(),
   records_by_item: Map<Text, Int> = Map(),  // how many records name each item
   stock: Stock = Stock.new(),
+  pub readonly bytes_kept_for_parts: Int = 0,
 }
   claim @by_time.is_valid() and @by_time.size <= max_sales
   claim every item: Text {
@@ -53,6 +68,10 @@ pub type Ledger {
       == @by_time.entries().count(entry => entry.value.report.item == item)
   }
   claim every _, count in @records_by_item { count > 0 }
+
+  // Each sale keeps its room until it's forgotten, whatever has been voided of it.
+  claim @bytes_kept_for_parts
+    == @by_time.entries().sum(entry => bytes_for_parts(entry.value.original()))
 
   // The two maps list the same reports, so no receipt is in the ledger twice.
   claim every id, time in @times {
@@ -183,6 +202,7 @@ pub fn Ledger.add(edit self, record: Record) {
   @times[record.id] = record.time
   @records_by_item.increment(record.report.item)
   @stock.add(record.report, record.time, 1)
+  @bytes_kept_for_parts += bytes_for_parts(record.original())
   _ = @by_time.put(position(record.id, record.time), record)
 }
 
@@ -266,6 +286,7 @@ fn Ledger.forget_oldest(edit self) {
 
   oldest = (@by_time.pop_first() else return).value
   if not oldest.is_voided { @stock.add(oldest.report, oldest.time, -1) }
+  @bytes_kept_for_parts -= bytes_for_parts(oldest.original())
   @times.swap_remove(oldest.id)
   item = oldest.report.item
   @records_by_item[item] -= 1

@@ -103,6 +103,13 @@ def main():
         del sales[n]
     assert stand.ask(f"SALE s r north {long_name(0)} 1") == ["ERR too_many_sales"]
 
+    with timed("voids of parts that reach every ranking, each sent twice"):
+        for n in receipts[1::2]:
+            zone, item, quantity, when = sales[n]
+            part = rng.randint(1, quantity)
+            stand.tell([f"VOID {long_name(0)} {long_name(n)} {part}"] * 2)
+            sales[n] = (zone, item, quantity - part, when)
+
     everything, recent = fresh_count(since=0), fresh_count(since=now)
     for n, runner in enumerate(runners):
         runner.time()
