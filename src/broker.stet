@@ -227,9 +227,58 @@ pub fn Broker.void(edit self, id: ReportId) -> Set<ClientId> {
   add_to_boards(edit @boards, @ledger, @now, record, -1)
 }
 
+// Whether this part of a sale has been voided, by itself or with all the rest.
+spec fn Broker.has_voided(self, id: ReportId, part: Part) -> Bool {
+  @ledger.find(id) is some(sold) and (sold.is_voided or sold.voided_parts.has(part))
+}
+
 // Cancels some of a sale's units, or all that remain if there are no more than that. A void has no
 // receipt of its own, so one with the same quantity as an earlier one is taken for a repeat.
 pub fn Broker.void_part(edit self, id: ReportId, part: Part) -> Set<ClientId> {
+  spec is_repeat = (old self).has_voided(id, part)
+
+  claim if (old @ledger).find(id) is some(sold) {
+    if sold.report.kind is not :sale {
+      fails :not_a_sale
+    } else if part > sold.original().quantity {
+      fails :too_many_units
+    } else {
+      succeeds
+    }
+  } else {
+    fails :unknown_sale
+  }
+
+  // **Once only.** A refusal changes nothing, and nor does a repeat, whatever came between the two.
+  claim if fails or is_repeat { identical(self, old self) }
+  claim if succeeds { @has_voided(id, part) }
+  claim every other: Part {
+    if (old self).has_voided(id, other) { @has_voided(id, other) }
+  }
+
+  // **Parts.** Otherwise the sale loses that many units, or all that it has, and keeps its time.
+  claim if succeeds and not is_repeat and (old @ledger).find(id) is some(sold) {
+    is_all = part >= sold.report.quantity
+    rest = if is_all { Record { ..sold, is_voided: true } } else { sold.without(part) }
+    @ledger.find(id) == rest and every area: Area, period: Period, item: Text {
+      @ledger.sold(area, period, item)
+        == (old @ledger).sold(area, period, item) - min(part, units_in(sold, area, period, item))
+    }
+  }
+
+  // A stand that sends its sale again is never told that it's a conflict.
+  claim if (old @ledger).find(id) is some(sold) {
+    @ledger.find(id) is some(rest) and rest.original() == sold.original() and rest.time == sold.time
+  }
+
+  claim if (old @ledger).find(id) is some(sold) { respects_the_count(old self, self, sold) }
+  claim every other: ReportId {
+    other == id or @ledger.find(other) == (old @ledger).find(other)
+  }
+
+  claim @now == old @now
+  claim if succeeds { misses_nobody(old @boards, @boards, result) }
+
   record = copy (@ledger.find(id) else fail Refusal.unknown_sale)
   if record.report.kind is not :sale { fail Refusal.not_a_sale }
   if part > record.original().quantity { fail Refusal.too_many_units }

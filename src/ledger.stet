@@ -20,13 +20,17 @@ pub data Record {
 
 // The report as its stand sent it.
 pub fn Record.original(self) -> Report {
+  claim if @voided_parts.is_empty() { result == @report }
+
   Report { ..@report, quantity: @report.quantity + @voided_parts.sum(part => Int(part)) }
 }
 
 // What stands of a sale once this part is voided.
 pub fn Record.without(self, part: Part) -> Record {
   proved require part < @report.quantity
-  claim result.original() == @original()
+  claim result.report == Report { ..@report, quantity: @report.quantity - part }
+  claim result.voided_parts == @voided_parts + [part] and result.original() == @original()
+  claim result.id == @id and result.time == @time and result.is_voided == @is_voided
 
   // A list that grew by itself would take up to twice the memory.
   var voided_parts = List<Part>()
