@@ -53,6 +53,7 @@ stops reading from a client whose socket is full.
 | `COUNT stand receipt zone item quantity [time]` | The zone held that many units at the start of that second | as for `SALE` |
 | `DELIVER stand receipt zone item quantity [time]` | That many units were brought to the zone | as for `SALE` |
 | `VOID stand receipt` | Cancels that sale, count or delivery, at the time when it happened | `unknown_sale` |
+| `VOID stand receipt quantity` | Cancels that many of a sale's units. The rest stands, with its own time | `unknown_sale`, `not_a_sale`, `too_many_units` |
 | `STOCK zone seconds item` | Replies `OK left sold`, with what's left, or `-` if that's unknown, and the units sold in the last so many seconds | |
 | `SUB name zone seconds first-last` | Follows those places over the last so many seconds. The zone `*` is the whole stadium | `name_in_use`, `too_many_subscriptions`, `too_many_rankings`, `out_of_memory` |
 | `LOW name zone seconds first-last` | Follows those places among the items that will run out soonest, at that window's pace | as for `SUB` |
@@ -68,6 +69,11 @@ A *report* is a sale, a count or a delivery.
   ahead, and takes part from its own second. A sale is in a window for as many seconds as that has.
 - The broker remembers a report until it's six hours old. Until then it's safe to send it or its void
   again, and a different report with the same stand and receipt is a `conflict`, as is another verb.
+- Voids of different quantities add up until nothing remains of the sale, and a plain `VOID` cancels
+  whatever does. **The same quantity again is a repeat,** which gets `OK` and changes nothing: of
+  twelve, voids of 1 and 2 leave nine, but voids of 1 and 1 leave eleven. A quantity gets
+  `too_many_units` only if it's more than the sale was rung up for. Counts and deliveries can only
+  be voided whole.
 - Best sellers are ranked by units sold, and ties by the bytes of their names. One with no units has
   no place.
 - What's left of an item in a zone is its latest count, plus the deliveries and minus the sales dated
@@ -122,8 +128,13 @@ These are about the broker's core, in src/broker.stet and the modules that it us
   memory is short. The refusal says which.
 - A remembered receipt is accepted for the same report and is a `conflict` for any other, and either
   way it changes nothing. It's remembered until the broker's clock makes its report six hours old.
-- A void takes away exactly its sale's units, once, and nothing from a period that the sale wasn't
-  in. It's only refused if the receipt isn't remembered.
+- A plain void takes away exactly what remains of its sale, once, and nothing from a period that the
+  sale wasn't in. It's only refused if the receipt isn't remembered.
+- A void with a quantity takes away that many units, or all that remain if that's fewer, and only
+  from periods that the sale was in. Rankings and stock are then reckoned from the rest, at the
+  sale's own time. The same quantity for the same sale counts once. It's only refused if the receipt
+  isn't remembered, isn't for a sale or was rung up for fewer units, and the refusal says which.
+- A refused void changes nothing.
 - When a report, a void or the clock changes the places of a runner that was up to date, that runner
   is listed to be woken.
 - Subscribing, unsubscribing and taking a notice leave the reports and all other subscriptions alone.
@@ -147,7 +158,7 @@ clients to wake. So these are only tested:
   src/conversations.tests sends drawn lines from three connections to the running server, and
   compares every reply and notice with a plain model. When a client sends several lines at once, the
   others' notices may be merged, so those only have to add up to the right ranking.
-  src/stock_cases.tests has the owner's cases for stock.
+  src/stock_cases.tests has the owner's cases for stock and for voiding part of a sale.
 - The refusals that come before the core: `bad_arguments`, `name_in_use`, `unknown_subscription`,
   `too_many_subscriptions` and a subscription's `out_of_memory`.
 - Racing clients, slow runners, timeouts, giving back a closed connection's rankings, restarts and
@@ -167,4 +178,6 @@ million sales with the same time entered 256 rankings at once.
 
 It may use all of the machine's or the container's memory, unless you set a limit such as
 `STET_MEMORY=4G`. It refuses new reports and subscriptions at 70% of that, and takes one connection
-for each MB.
+for each MB. Toward that 70%, each sale also counts the room to remember its voided parts. That's a
+few dozen bytes for an ordinary sale, but 7 KB for one of a million units, so a full quota of those
+needs a limit of about 14 GB.
