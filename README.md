@@ -108,53 +108,64 @@ places, or makes your notices wrong. That's where the rule stops, since they all
   subscriptions, even while they're empty.
 
 ## What's proved
-These are about the broker's core, in src/broker.stet and the modules that it uses.
-- Applying a notice gives exactly the runner's places in a fresh count of the remembered sales,
+These are about the broker's core, in src/broker.stet and the modules that it uses. Carrying commands
+to the core and its answers back is mostly only tested, as the next section says.
+
+**Rankings and notices**
+- Applying a `SUB` notice gives exactly the runner's places in a fresh count of the remembered sales,
   with ties settled by name. That holds after any reports, voids and moves of the clock, and the same
   totals can only give one ranking.
-- What's left of an item, and what it has sold, are always what a fresh reckoning of the remembered
-  reports gives, which goes by their times and not by when they arrived.
-- Applying a `LOW` notice gives exactly the runner's places in the ranking of those numbers, with
-  shares compared exactly, and only one ranking fits them. An empty shelf is only left out of the
-  first 100 places if other empty ones fill them all.
-- A sale or a delivery dated before an item's latest count doesn't change what's left, when it arrives
-  or when it's voided.
-- A count, a delivery or a void of either leaves every best-seller ranking untouched.
 - A runner has a notice exactly when its places differ from what it was last told. The notice names
   no item that kept its place, and each place that it gives is right. Departures come first, and
   then arrivals and moves, each from the top down.
-- A new report is remembered as it was given, and a sale adds exactly its units. It's only refused if
-  it's too old, too far ahead or over the quota of reports or of items, or if the core is told that
-  memory is short. The refusal says which.
-- A remembered receipt is accepted for the same report and is a `conflict` for any other, and either
-  way it changes nothing. It's remembered until the broker's clock makes its report six hours old.
-- A plain void takes away exactly what remains of its sale, once, and nothing from a period that the
-  sale wasn't in. It's only refused if the receipt isn't remembered.
-- A void with a quantity takes away that many units, or all that remain if that's fewer, and only
-  from periods that the sale was in. Rankings and stock are then reckoned from the rest, at the
-  sale's own time. The same quantity for the same sale counts once. It's only refused if the receipt
-  isn't remembered, isn't for a sale or was rung up for fewer units, and the refusal says which.
-- A refused void changes nothing.
 - When a report, a void or the clock changes the places of a runner that was up to date, that runner
   is listed to be woken.
 - Subscribing, unsubscribing and taking a notice leave the reports and all other subscriptions alone.
-- The quotas of reports, items and rankings are never exceeded. A ranking takes up room only while it
-  has a subscriber, and a subscription is only refused if it needs a new one and there's no room.
 
-These are proved of the server around it.
-- Every report and void that a connection runs goes to the core, even when memory is short.
-- Notices are taken from the core in only one place, which always passes the resulting text on to
-  be sent.
+**Stock**
+- What's left of an item, and what it has sold, are always what a fresh reckoning of the remembered
+  reports gives. Their times matter, and the order in which they arrived doesn't.
+- Applying a `LOW` notice gives exactly the runner's places by those two numbers, with `left / sold`
+  compared exactly. The same numbers can only give one ranking.
+- A shelf that's known to be empty is in the first 100 places of `LOW`, unless other empty ones fill
+  them all. One with no count in the last six hours has no place, even if it's empty.
+- A sale or a delivery dated before an item's latest count doesn't change what's left, when it arrives
+  or when it's voided.
+- A count, a delivery or a void of either leaves every best-seller ranking untouched.
+
+**Reports and voids**
+- A new report is remembered as it was given, and a sale adds exactly its units. It's only refused if
+  it's too old, too far ahead or over the quota of reports or of items, or if the core is told that
+  memory is short. The refusal says which.
+- A receipt is remembered until the broker's clock makes its report six hours old. Until then, the
+  same report is accepted again and any other is a `conflict`. Neither changes anything.
+- A plain void takes away exactly what remains of its sale, once. It's only refused if the receipt
+  isn't remembered.
+- A void with a quantity takes away that many units, or all that remain if that's fewer. The rest
+  keeps the sale's time. But **if that quantity has already been voided from that sale, it takes
+  nothing,** even if more units really came back.
+- A void with a quantity is only refused if the receipt isn't remembered, isn't for a sale or was
+  rung up for fewer units. The refusal says which.
+- No void takes anything from a period that its sale wasn't in, and a refused void changes nothing.
+
+**Room**
+- The quotas of reports, items and rankings are never exceeded.
+- A ranking takes up room only while it has a subscriber. A subscription only gets
+  `too_many_rankings` if it needs a new ranking and that quota is full.
+
+These are proved of the server around the core.
+- Every report and void that has been read goes to the core unchanged, even when memory is short.
+- Notices are taken from the core in only one place, which always passes their text on to be sent.
+  That the text has every change is only tested.
 - No index or arithmetic in src/ can go out of range, apart from counters such as the number of
   clients so far.
 
 Two assumptions are checked at run time instead: that the core still has each subscription that a
-connection holds, and that the number of bytes kept free for subscriptions fits in 64 bits.
+connection holds, and that the number of bytes kept free for later fits in 64 bits.
 
 ## What's only tested
-The proofs begin with a command that has been read, and end with a list of changes and a list of
-clients to wake. So these are only tested:
-- Reading commands, writing replies and notices, waking connections and following the clock.
+- Reading commands, handing `STOCK`, `SUB`, `LOW` and `UNSUB` to the core, writing replies and
+  notices, waking connections and following the clock.
   src/conversations.tests sends drawn lines from three connections to the running server, and
   compares every reply and notice with a plain model. When a client sends several lines at once, the
   others' notices may be merged, so those only have to add up to the right ranking.
@@ -165,6 +176,7 @@ clients to wake. So these are only tested:
   shutdown, in src/main.tests.
 - The limits' actual numbers, such as six hours or 256, since the claims use the code's constants.
 - Memory, speed, `BYE full` and the full quotas, which the scripts in test/ try on the built program.
+  That includes deciding when memory is short, and keeping enough free for voids and notices.
 
 ## Speed
 It runs on one core. It took about 50,000 sales a second with 200 runners on 20 rankings, and about
