@@ -228,3 +228,36 @@ test "voids with a quantity that are refused" {
     STOCK north 600 cap               -> OK 12 3
     """)
 }
+
+test "three scarves come back one at a time, with a resend and a void that arrives late" {
+  play("""
+    SALE s 1 north scarf 12 T-100
+    SALE s 2 north cap 9 T-100
+    SUB top north 600 1-2             -> OK, NOTICE top arrive:scarf:1 arrive:cap:2
+    VOID s 1 1
+    VOID s 1 1
+    STOCK north 600 scarf             -> OK - 11
+    VOID s 1 3                        -> OK, NOTICE top move:cap:2:1 move:scarf:1:2
+    VOID s 1 2
+    SALE s 1 north scarf 12
+    STOCK north 600 scarf             -> OK - 9
+    VOID s 1 13                       -> ERR too_many_units
+    VOID s 1 12                       -> OK, NOTICE top depart:scarf:2
+    VOID s 1 1
+    STOCK north 600 scarf             -> OK - 0
+    """)
+}
+
+test "the second of three caps comes back, and the shelf is no longer running out" {
+  play("""
+    COUNT ann 1 north cap 4 T-300
+    SALE s 1 north cap 3 T-200
+    LOW low north 600 1-5             -> OK, NOTICE low arrive:cap:1
+    VOID s 1 1
+    VOID s 1 2                        -> OK, NOTICE low depart:cap:1
+    STOCK north 600 cap               -> OK 3 1
+    VOID s 1
+    VOID s 1 2
+    STOCK north 600 cap               -> OK 4 0
+    """)
+}
