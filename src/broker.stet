@@ -227,16 +227,9 @@ pub fn Broker.void(edit self, id: ReportId) -> Set<ClientId> {
   add_to_boards(edit @boards, @ledger, @now, record, -1)
 }
 
-// Whether this part of a sale has been voided, by itself or with all the rest.
-spec fn Broker.has_voided(self, id: ReportId, part: Part) -> Bool {
-  @ledger.find(id) is some(sold) and (sold.is_voided or sold.voided_parts.has(part))
-}
-
 // Cancels some of a sale's units, or all that remain if there are no more than that. A void has no
 // receipt of its own, so one with the same quantity as an earlier one is taken for a repeat.
 pub fn Broker.void_part(edit self, id: ReportId, part: Part) -> Set<ClientId> {
-  spec is_repeat = (old self).has_voided(id, part)
-
   claim if (old @ledger).find(id) is some(sold) {
     if sold.report.kind is not :sale {
       fails :not_a_sale
@@ -249,21 +242,21 @@ pub fn Broker.void_part(edit self, id: ReportId, part: Part) -> Set<ClientId> {
     fails :unknown_sale
   }
 
-  // **Once only.** A refusal changes nothing, and nor does a repeat, whatever came between the two.
-  claim if fails or is_repeat { identical(self, old self) }
-  claim if succeeds { @has_voided(id, part) }
-  claim every other: Part {
-    if (old self).has_voided(id, other) { @has_voided(id, other) }
+  // **Returns.** What remains is the least that any void has left, so neither their order nor their
+  // repeats can matter. The rankings count just that.
+  claim if succeeds and (old @ledger).find(id) is some(sold) {
+    @ledger.find(id) is some(rest)
+      and rest.remaining() == min(sold.remaining(), sold.original().quantity - part)
+      and every area: Area, period: Period, item: Text {
+        @ledger.sold(area, period, item) - units_in(rest, area, period, item)
+          == (old @ledger).sold(area, period, item) - units_in(sold, area, period, item)
+      }
   }
 
-  // **Parts.** Otherwise the sale loses that many units, or all that it has, and keeps its time.
-  claim if succeeds and not is_repeat and (old @ledger).find(id) is some(sold) {
-    is_all = part >= sold.report.quantity
-    rest = if is_all { Record { ..sold, is_voided: true } } else { sold.without(part) }
-    @ledger.find(id) == rest and every area: Area, period: Period, item: Text {
-      @ledger.sold(area, period, item)
-        == (old @ledger).sold(area, period, item) - min(part, units_in(sold, area, period, item))
-    }
+  // **Once only.** A refusal changes nothing, and nor does a total that has already come back.
+  claim if fails { identical(self, old self) }
+  claim if (old @ledger).find(id) is some(sold) {
+    if part <= sold.original().quantity - sold.remaining() { identical(self, old self) }
   }
 
   // A stand that sends its sale again is never told that it's a conflict.

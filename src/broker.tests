@@ -552,12 +552,12 @@ fn broker_that_sold(quantities: [Int]) -> Broker {
 }
 
 test "after parts are voided, it's as if only the rest had been sold" (steps: List<Comeback>) {
-  var remaining: List<Int> = large_sales.map(sale => sale.1), sent = Set<(Int, u32)>()
+  var remaining: List<Int> = large_sales.map(sale => sale.1)
   var broker = broker_that_sold(remaining)
   for step in steps {
     match step {
       :void_part(number, part) => {
-        if sent.add((number, part)) { remaining[number] -= part }
+        remaining[number] = min(remaining[number], large_sales[number].1 - part)
         _ = broker.void_part(receipt(number), part)
       }
       :move_clock(seconds) => { _ = broker.set_time(broker.now + seconds) }

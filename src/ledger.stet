@@ -25,6 +25,11 @@ pub fn Record.original(self) -> Report {
   Report { ..@report, quantity: @report.quantity + @voided_parts.sum(part => Int(part)) }
 }
 
+// The units that still count.
+pub spec fn Record.remaining(self) -> Int {
+  if @is_voided { 0 } else { @report.quantity }
+}
+
 // What stands of a sale once this part is voided.
 pub fn Record.without(self, part: Part) -> Record {
   proved require part < @report.quantity

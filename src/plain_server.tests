@@ -6,7 +6,7 @@ const six_hours = 21_600
 
 data Subscription { client: Int, name: Text, question: Question, runner: Runner }
 
-// A void with a quantity. The same one again is a repeat.
+// A void with a quantity, which is the total handed back so far.
 data HandedBack { receipt: Text, units: Int }
 
 pub type PlainServer {
@@ -92,7 +92,7 @@ fn PlainServer.void_units(edit self, receipt: Text, quantity: Str) -> Text {
   sale = @reports.first_where(report => report.receipt == receipt) else return "ERR unknown_sale"
   if sale.verb != "SALE" { return "ERR not_a_sale" }
   if units > sale.quantity { return "ERR too_many_units" }
-  @handed_back.push_unique(HandedBack { receipt, units })
+  @handed_back.push(HandedBack { receipt, units })
   "OK"
 }
 
@@ -100,7 +100,8 @@ fn PlainServer.void_units(edit self, receipt: Text, quantity: Str) -> Text {
 fn PlainServer.unvoided(self) -> List<PlainReport> {
   var standing = List<PlainReport>()
   for report in @reports.filter(each_one => not @voided.has(each_one.receipt)) {
-    units = @handed_back.filter(void => void.receipt == report.receipt).sum(void => void.units)
+    voids = @handed_back.filter(void => void.receipt == report.receipt)
+    units = voids.map(void => void.units).max() else 0
     if units == 0 or units < report.quantity {
       standing.push(PlainReport { ..report, quantity: report.quantity - units })
     }
