@@ -2,13 +2,7 @@
 A *report* is a sale, a count or a delivery.
 
 ## Open questions
-1. **How should a stand void the same quantity of one sale a second time?** If a customer hands back
-   one scarf and later another, the second `VOID s 1 1` looks just like the first one sent again.
-   The ticket would cancel another unit, but rule 5 says that it counts once, and stands rely on
-   that to resend. So the rule holds: it gets `OK` and changes nothing, and the second scarf stays
-   sold unless the stand voids the sale and rings up the rest with its time. Different quantities
-   add up, as the ticket says. Giving each void a receipt of its own would settle this. So would
-   making the quantity the total handed back so far, which would also need no memory kept for it.
+None.
 
 ## Rules that must always hold
 1. If I apply my `SUB` or `LOW` notices in order, I have exactly the ranking that a fresh reckoning
@@ -24,6 +18,8 @@ A *report* is a sale, a count or a delivery.
 9. After part of a sale is voided, every ranking and every stock figure is what it would be if only
    the remaining units had been sold.
 10. A refused void changes nothing.
+11. What remains of a sale depends only on its largest void, whatever order its voids arrive in and
+    however often each is sent.
 
 ## Stated limits
 The owner has accepted each of these.
@@ -49,7 +45,6 @@ The owner has accepted each of these.
 ## Other rules
 - A repeat of a report may leave out its time. If it gives one, it has to be the report's.
 - A repeat of a partly voided sale gives the quantity that was rung up, and brings no units back.
-- A void of more units than remain, but no more than were rung up, cancels what remains.
 - Voided reports count toward the quotas until they're forgotten.
 - When memory is short, new reports and subscriptions are refused. Repeats, voids, notices and
   `STOCK` still work. Each ranking of either kind counts as if it already held every remembered

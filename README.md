@@ -53,7 +53,7 @@ stops reading from a client whose socket is full.
 | `COUNT stand receipt zone item quantity [time]` | The zone held that many units at the start of that second | as for `SALE` |
 | `DELIVER stand receipt zone item quantity [time]` | That many units were brought to the zone | as for `SALE` |
 | `VOID stand receipt` | Cancels that sale, count or delivery, at the time when it happened | `unknown_sale` |
-| `VOID stand receipt quantity` | Cancels that many of a sale's units. The rest stands, with its own time | `unknown_sale`, `not_a_sale`, `too_many_units` |
+| `VOID stand receipt quantity` | That many of a sale's units have been handed back so far, in total. The rest stands, with its own time | `unknown_sale`, `not_a_sale`, `too_many_units` |
 | `STOCK zone seconds item` | Replies `OK left sold`, with what's left, or `-` if that's unknown, and the units sold in the last so many seconds | |
 | `SUB name zone seconds first-last` | Follows those places over the last so many seconds. The zone `*` is the whole stadium | `name_in_use`, `too_many_subscriptions`, `too_many_rankings`, `out_of_memory` |
 | `LOW name zone seconds first-last` | Follows those places among the items that will run out soonest, at that window's pace | as for `SUB` |
@@ -69,9 +69,9 @@ A *report* is a sale, a count or a delivery.
   ahead, and takes part from its own second. A sale is in a window for as many seconds as that has.
 - The broker remembers a report until it's six hours old. Until then it's safe to send it or its void
   again, and a different report with the same stand and receipt is a `conflict`, as is another verb.
-- Voids of different quantities add up until nothing remains of the sale, and a plain `VOID` cancels
-  whatever does. **The same quantity again is a repeat,** which gets `OK` and changes nothing: of
-  twelve, voids of 1 and 2 leave nine, but voids of 1 and 1 leave eleven. A quantity gets
+- A void's quantity is the total handed back so far, so **a second single return is sent as 2.** The
+  largest total holds, and an equal or smaller one gets `OK` and changes nothing: of twelve, voids
+  of 1, 2 and 3 leave nine, in any order. A plain `VOID` cancels whatever remains. A quantity gets
   `too_many_units` only if it's more than the sale was rung up for. Counts and deliveries can only
   be voided whole.
 - Best sellers are ranked by units sold, and ties by the bytes of their names. One with no units has
@@ -141,9 +141,9 @@ to the core and its answers back is mostly only tested, as the next section says
   same report is accepted again and any other is a `conflict`. Neither changes anything.
 - A plain void takes away exactly what remains of its sale, once. It's only refused if the receipt
   isn't remembered.
-- A void with a quantity takes away that many units, or all that remain if that's fewer. The rest
-  keeps the sale's time. But **if that quantity has already been voided from that sale, it takes
-  nothing,** even if more units really came back.
+- What remains of a sale is what was rung up less its largest void, whatever order its voids arrive
+  in and however often each is sent. It keeps the sale's time. A total that's no larger than an
+  earlier one changes nothing.
 - A void with a quantity is only refused if the receipt isn't remembered, isn't for a sale or was
   rung up for fewer units. The refusal says which.
 - No void takes anything from a period that its sale wasn't in, and a refused void changes nothing.

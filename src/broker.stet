@@ -227,13 +227,13 @@ pub fn Broker.void(edit self, id: ReportId) -> Set<ClientId> {
   add_to_boards(edit @boards, @ledger, @now, record, -1)
 }
 
-// Cancels some of a sale's units, or all that remain if there are no more than that. A void has no
-// receipt of its own, so one with the same quantity as an earlier one is taken for a repeat.
-pub fn Broker.void_part(edit self, id: ReportId, part: Part) -> Set<ClientId> {
+// Takes the total that has been handed back of a sale so far, and cancels those of its units that
+// earlier voids haven't.
+pub fn Broker.void_part(edit self, id: ReportId, total: Part) -> Set<ClientId> {
   claim if (old @ledger).find(id) is some(sold) {
     if sold.report.kind is not :sale {
       fails :not_a_sale
-    } else if part > sold.original().quantity {
+    } else if total > sold.original().quantity {
       fails :too_many_units
     } else {
       succeeds
@@ -246,7 +246,7 @@ pub fn Broker.void_part(edit self, id: ReportId, part: Part) -> Set<ClientId> {
   // repeats can matter. The rankings count just that.
   claim if succeeds and (old @ledger).find(id) is some(sold) {
     @ledger.find(id) is some(rest)
-      and rest.remaining() == min(sold.remaining(), sold.original().quantity - part)
+      and rest.remaining() == min(sold.remaining(), sold.original().quantity - total)
       and every area: Area, period: Period, item: Text {
         @ledger.sold(area, period, item) - units_in(rest, area, period, item)
           == (old @ledger).sold(area, period, item) - units_in(sold, area, period, item)
@@ -256,7 +256,7 @@ pub fn Broker.void_part(edit self, id: ReportId, part: Part) -> Set<ClientId> {
   // **Once only.** A refusal changes nothing, and nor does a total that has already come back.
   claim if fails { identical(self, old self) }
   claim if (old @ledger).find(id) is some(sold) {
-    if part <= sold.original().quantity - sold.remaining() { identical(self, old self) }
+    if total <= sold.original().quantity - sold.remaining() { identical(self, old self) }
   }
 
   // A stand that sends its sale again is never told that it's a conflict.
@@ -274,10 +274,12 @@ pub fn Broker.void_part(edit self, id: ReportId, part: Part) -> Set<ClientId> {
 
   record = copy (@ledger.find(id) else fail Refusal.unknown_sale)
   if record.report.kind is not :sale { fail Refusal.not_a_sale }
-  if part > record.original().quantity { fail Refusal.too_many_units }
-  if record.is_voided or record.voided_parts.has(part) { return Set() }
-  if part >= record.report.quantity { return @void(id) }
+  rung_up = record.original().quantity
+  if total > rung_up { fail Refusal.too_many_units }
+  if record.is_voided or total <= record.handed_back { return Set() }
+  if total == rung_up { return @void(id) }
 
+  part: Part = total - record.handed_back
   @ledger.void_part(record, part)
   proof ledger.other_shelves_keep_their_levels(old @ledger, @ledger, record, @now)
   proof ledger.only_counts_change_the_count(old @ledger, @ledger, record, @now)

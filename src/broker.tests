@@ -100,24 +100,24 @@ test "subscriptions to different places share a board, until the last of them en
 
 fn Broker.caps_sold(self) -> Int { @level(Shelf { zone: "north", item: "cap" }, 600).sold }
 
-test "different parts add up, and each counts once however often it's sent" {
+test "the largest total holds, however often and however late the others are sent" {
   var broker = Broker.new(kickoff)
   broker.ring_up(1, "cap", 12)
-  for (part, remaining) in [(2, 10), (2, 10), (1, 9), (2, 9), (5, 4), (5, 4), (1, 4)] {
-    _ = broker.void_part(receipt(1), u32(part))
+  for (total, remaining) in [(2, 10), (2, 10), (1, 10), (3, 9), (5, 7), (5, 7), (1, 7)] {
+    _ = broker.void_part(receipt(1), total)
     expect broker.caps_sold() == remaining
   }
 }
 
-test "a part that's all that remains, or more, takes nothing from another sale" {
+test "a total that's the whole sale takes nothing from another sale" {
   var broker = broker_with([north(600)])
   broker.ring_up(1, "cap", 5)
   broker.ring_up(2, "cap", 7)
-  _ = broker.void_part(receipt(1), 3)
-  _ = broker.void_part(receipt(1), u32(each(2, 4, 5)))
+  _ = broker.void_part(receipt(1), each(1..=5))
+  _ = broker.void_part(receipt(1), 5)
   expect broker.caps_sold() == 7
 
-  _ = broker.void_part(receipt(1), u32(each(1..=5)))
+  _ = broker.void_part(receipt(1), each(1..=5))
   expect broker.void_part(receipt(1), 6) fails :too_many_units
   expect broker.caps_sold() == 7
 }
@@ -151,7 +151,7 @@ test "a count or a delivery can only be voided whole, even once it has been" {
   report = Report { kind: each(Kind.count, Kind.delivery), zone: "north", item: "cap", quantity: 2 }
   _ = broker.publish(receipt(1), report, none, has_memory: true)
   if each(false, true) { _ = broker.void(receipt(1)) }
-  expect broker.void_part(receipt(1), u32(each(1..=3))) fails :not_a_sale
+  expect broker.void_part(receipt(1), each(1..=3)) fails :not_a_sale
 }
 
 test "part of a sale can be voided when the quotas are full" {
@@ -285,8 +285,8 @@ test "room is kept for the most parts that a sale can have voided, until it's fo
   expect broker.bytes_kept_for_parts() == 0
 
   broker.ring_up(3, "cap", quantity)
-  for part in 1..=most_parts { _ = broker.void_part(receipt(3), u32(part)) }
-  expect 1 <= broker.caps_sold() <= most_parts + 1
+  for part in 1..=most_parts { _ = broker.void_part(receipt(3), part) }
+  expect broker.caps_sold() == quantity - most_parts
   expect broker.bytes_kept_for_parts() == 16 + 5 * most_parts
 
   _ = broker.set_time(kickoff + 21_600)
@@ -525,7 +525,7 @@ test "after every step, stock and its rankings match a fresh reckoning" (steps: 
 // ## Parts, against a broker that sold only what remains
 
 type SaleNumber = Int where 0 <= it < 3
-type SmallPart = u32 where 1 <= it <= 6
+type SmallPart = Int where 1 <= it <= 6
 type Comeback = void_part(SaleNumber, SmallPart) | move_clock(Seconds)
 
 // Each has its item, its quantity and its time.

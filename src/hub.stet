@@ -92,10 +92,10 @@ pub fn LiveBroker.void(edit self, id: ReportId) fails Refusal {
   wake(@broker.void(id))
 }
 
-pub fn LiveBroker.void_part(edit self, id: ReportId, part: Part) fails Refusal {
-  claim Broker.void_part(_, id, part) called
+pub fn LiveBroker.void_part(edit self, id: ReportId, total: Part) fails Refusal {
+  claim Broker.void_part(_, id, total) called
 
-  wake(@broker.void_part(id, part))
+  wake(@broker.void_part(id, total))
 }
 
 pub fn LiveBroker.level(self, shelf: Shelf, window: Window) -> Level {

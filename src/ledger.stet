@@ -3,26 +3,26 @@ part levels, proofs/ledger, proofs/levels
 
 import sorted
 import ./quotas { Quotas, max_sales }
-import ./reports { Name, Part, Refusal, Report, ReportId, Second, max_quantity }
+import ./reports { Name, Part, Quantity, Refusal, Report, ReportId, Second, max_quantity }
 import ./scopes { Area, Period, Window, last_seconds, max_window }
 import ./shelves { Count, Level, Shelf, is_latest }
 import ./stock { Stock }
 
-// A voided report is kept, so that it isn't counted if its stand sends it again. So is each part
-// that's voided of a sale, whose report then has just the units that remain.
+// A voided report is kept, so that it isn't counted if its stand sends it again. If only part of a
+// sale is voided, its report has just the units that remain.
 pub data Record {
   id: ReportId,
   report: Report,
   time: Second,
   is_voided: Bool = false,
-  voided_parts: List<Part> = [],
-} where report.quantity + voided_parts.sum(part => Int(part)) <= max_quantity
+  handed_back: Quantity = 0,
+} where report.quantity + handed_back <= max_quantity
 
 // The report as its stand sent it.
 pub fn Record.original(self) -> Report {
-  claim if @voided_parts.is_empty() { result == @report }
+  claim if @handed_back == 0 { result == @report }
 
-  Report { ..@report, quantity: @report.quantity + @voided_parts.sum(part => Int(part)) }
+  Report { ..@report, quantity: @report.quantity + @handed_back }
 }
 
 // The units that still count.
@@ -34,15 +34,11 @@ pub spec fn Record.remaining(self) -> Int {
 pub fn Record.without(self, part: Part) -> Record {
   proved require part < @report.quantity
   claim result.report == Report { ..@report, quantity: @report.quantity - part }
-  claim result.voided_parts == @voided_parts + [part] and result.original() == @original()
+  claim result.original() == @original()
   claim result.id == @id and result.time == @time and result.is_voided == @is_voided
 
-  // A list that grew by itself would take up to twice the memory.
-  var voided_parts = List<Part>()
-  voided_parts.reserve(@voided_parts.size + 1)
-  voided_parts.extend(@voided_parts)
-  voided_parts.push(part)
-  Record { ..self, report: Report { ..@report, quantity: @report.quantity - part }, voided_parts }
+  report = Report { ..@report, quantity: @report.quantity - part }
+  Record { ..self, report, handed_back: @handed_back + part }
 }
 
 // This part of a sale, as if it had been sold by itself.

@@ -73,13 +73,13 @@ test "a void needs a sale from the same stand, and can be sent again" {
   })
 }
 
-test "when tills race to void parts of a sale, each part counts once" {
+test "when tills race to void parts of a sale, the largest total holds" {
   with_server(() => {
     _ = send("stand", "SALE s1 1 north cap 12\nSALE s1 2 north mug 6\n")
     heard = send("ann", "SUB top north 600 1-2\n")
     scripts = [
-      "VOID s1 1 1\nVOID s1 1 4\n",
-      "VOID s1 1 4\nVOID s1 1 2\n",
+      "VOID s1 1 1\nVOID s1 1 7\n",
+      "VOID s1 1 7\nVOID s1 1 2\n",
       "VOID s1 1 2\nVOID s1 1 1\n",
     ]
     replies = simulate(only: [], () => tasks.map_index(3, i => send("till-{i}", scripts[i])))
@@ -268,11 +268,11 @@ test "a refill that's sent twice leaves a partly voided sale as it was" {
   with_server(() => {
     log = "SALE s1 1 north cap 12 {broker_time() - 99}\nVOID s1 1 1\nVOID s1 1 3\n"
     stock = "STOCK north 600 cap\n"
-    expect send("stand", log + stock) == "OK\n".repeat(3) + "OK - 8\n"
+    expect send("stand", log + stock) == "OK\n".repeat(3) + "OK - 9\n"
     kill()
     start([])
 
-    expect send("stand again", log + log + stock) == "OK\n".repeat(6) + "OK - 8\n"
+    expect send("stand again", log + log + stock) == "OK\n".repeat(6) + "OK - 9\n"
   })
 }
 

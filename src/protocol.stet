@@ -10,7 +10,7 @@ pub type Command =
   | time
   | publish(id: ReportId, report: Report, time: Second?)
   | void(id: ReportId)
-  | void_part(id: ReportId, part: Part)
+  | void_part(id: ReportId, total: Part)
   | stock(shelf: Shelf, window: Window)
   | subscribe(name: Name, scope: Scope, places: Places)
   | unsubscribe(name: Name)

@@ -10,8 +10,8 @@ const name_characters =
 pub type Name = Text where is_name(it)
 pub type Quantity = Int where 0 <= it <= max_quantity
 
-// How many of a sale's units a void cancels. It's narrow because one sale can have many of these.
-pub type Part = u32 where 1 <= it <= max_quantity
+// Some or all of a sale's units.
+pub type Part = Int where 1 <= it <= max_quantity
 
 // A whole second since 1970. The range is wider than the clock's.
 pub type Second = Int where -(1 << 40) <= it <= 1 << 40

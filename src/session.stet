@@ -23,14 +23,14 @@ pub fn Session.run(edit self, command: Command) -> Text {
   // Only the broker knows whether a receipt has been counted, so nothing here may answer for it.
   claim if command is :publish(id, report, time) { Hub.publish(id, report, time) called }
   claim if command is :void(id) { Hub.void(id) called }
-  claim if command is :void_part(id, part) { Hub.void_part(id, part) called }
+  claim if command is :void_part(id, total) { Hub.void_part(id, total) called }
 
   match command {
     :time => return "OK {Hub.now()}"
     :stock(shelf, window) => return protocol.stock_reply(Hub.level(shelf, window))
     :publish(id, report, time) => Hub.publish(id, report, time, has_memory())
     :void(id) => Hub.void(id)
-    :void_part(id, part) => Hub.void_part(id, part)
+    :void_part(id, total) => Hub.void_part(id, total)
     :subscribe(name, scope, places) => @subscribe(name, scope, places)
     :unsubscribe(name) => {
       index = @find(name) else fail Refusal.unknown_subscription

@@ -28,7 +28,7 @@ def void_in_parts(quantity):
         part, remaining = part + 1, remaining - part
 
     # The first part is still known for a repeat.
-    assert ask("VOID s 0 1", "STOCK north 21600 cap") == ["OK", f"OK - {sales * remaining}"]
+    assert ask("VOID s 0 1", "STOCK north 21600 cap") == ["OK", f"OK - {sales * (quantity - (part - 1))}"]
 
 
 for quantity in [2, 100, 1_000_000]:
