@@ -1,5 +1,6 @@
 // The owner's cases for stock and for voiding part of a sale, each on a fresh broker and one
-// connection. T is the broker's time as a case begins. A line with no arrow gets OK and no notice.
+// connection. T is the broker's time as a case begins. With no arrow, a line brings no notice, and
+// a command gets OK.
 import server/scenarios { checkpoint, wait, write_bytes }
 import ./main
 
@@ -11,18 +12,23 @@ fn play(script: Str) {
     start = checkpoint().at / 1000
     for line in script.lines() {
       (command, answers) = line.cut_text("->")
-      var sent = ""
+      var sent = "", usual = "OK\n"
       if command.strip_prefix("at ") is some(time) {
         wait(Duration.from_ms(time_of(time.trim(), start) * 1000 + 10 - checkpoint().at))
+        usual = ""
       } else {
         words = command.words().map(word => dated(word, start))
         sent = "{words.join(" ")}\n"
       }
 
-      expected = (answers else "OK").split(',').map(answer => "{answer.trim()}\n").join("")
+      expected = if answers is some(given) { lines_of(given) } else { usual }
       expect write_bytes("client", sent, 20ms).bytes().utf8_lossy() == expected
     }
   })
+}
+
+fn lines_of(answers: Str) -> Text {
+  answers.split(',').map(answer => "{answer.trim()}\n").join("")
 }
 
 fn dated(word: Str, start: Int) -> Text {
@@ -259,5 +265,50 @@ test "the second of three caps comes back, and the shelf is no longer running ou
     VOID s 1
     VOID s 1 2
     STOCK north 600 cap               -> OK 4 0
+    """)
+}
+
+// ## Counts that would mislead
+
+test "a count on top of a delivery is refused, and accepted a second later" {
+  play("""
+    DELIVER a 3 east hat 50
+    COUNT a 4 east hat 50             -> ERR just_delivered
+    COUNT b 1 east hat 50             -> ERR just_delivered
+    COUNT a 3 east hat 50             -> ERR conflict
+    STOCK east 600 hat                -> OK - 0
+    COUNT a 5 west hat 7
+    COUNT a 6 east cap 8
+    at T+1
+    COUNT a 4 east hat 50
+    STOCK east 600 hat                -> OK 50 0
+    """)
+}
+
+test "a count and then a delivery, a repeat, a voided delivery, and a count that gives its time" {
+  play("""
+    COUNT a 1 east hat 0
+    DELIVER a 2 east hat 50
+    COUNT a 1 east hat 0
+    STOCK east 600 hat                -> OK 50 0
+    DELIVER a 3 east cap 20
+    VOID a 3
+    COUNT a 4 east cap 6
+    STOCK east 600 cap                -> OK 6 0
+    DELIVER a 5 east mug 10
+    COUNT a 6 east mug 2 T
+    STOCK east 600 mug                -> OK 12 0
+    """)
+}
+
+test "a sale doesn't get a count refused, or hide a delivery that does" {
+  play("""
+    SALE s 1 east cap 5
+    COUNT a 1 east cap 15
+    STOCK east 600 cap                -> OK 10 5
+    DELIVER a 2 east hat 5 T+1
+    at T+1
+    SALE s 2 east hat 5
+    COUNT a 3 east hat 9              -> ERR just_delivered
     """)
 }
