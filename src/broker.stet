@@ -119,8 +119,11 @@ pub fn Broker.publish(
 ) -> Set<ClientId> {
   spec is_new = (old @ledger).find(id) is none
   spec added = Record { id, report, time: stand_time else old @now }
+  spec its_shelf = Shelf { zone: report.zone, item: report.item }
+  spec is_untimed_count = report.kind is :count and stand_time is none
 
-  // A new report is only refused for its time, a quota or lack of memory, and it's told which.
+  // A new report is only refused for its time, a quota, lack of memory or a delivery that it may
+  // have counted, and it's told which.
   claim if is_new {
     age = old @now - added.time
     items = (old @ledger).items()
@@ -134,9 +137,17 @@ pub fn Broker.publish(
       fails :too_many_items
     } else if not has_memory {
       fails :out_of_memory
+    } else if is_untimed_count
+        and (old @ledger).delivered(its_shelf, last_seconds(1, old @now)) > 0 {
+      fails :just_delivered
     } else {
       succeeds
     }
+  }
+
+  // Someone who has just counted a shelf is never told that it holds more than they saw.
+  claim if succeeds and is_new and is_untimed_count {
+    @ledger.left(its_shelf, @now) is some(units) and units <= report.quantity
   }
 
   // **Repeats.** A remembered receipt is accepted for the same report, even if that was voided or

@@ -59,6 +59,12 @@ table Mistake | line: Str {
   no_command  | "HELLO"
 }
 
+table Verb | word: Str {
+  sale     | "SALE"
+  count    | "COUNT"
+  delivery | "DELIVER"
+}
+
 type Line =
   | sale(Stand, Receipt, Zone, Item, Few, Offset?)
   | count(Stand, Receipt, Zone, Item, FewOrNone, Offset?)
@@ -68,6 +74,8 @@ type Line =
   | void_part(Stand, Receipt, FewOrNone)
   | large_sale(Offset?)
   | void_of_large_sale(FewOrNone?)
+  | report_of_caps(Verb, Receipt, Few, Offset?)
+  | void_of_caps(Verb, Receipt)
   | stock(Zone, Item, Span)
   | subscribe(SubscriptionName, Interest)
   | low(SubscriptionName, Interest)
@@ -101,6 +109,9 @@ fn Conversation.text_of(edit self, line: Line) -> Text {
     :large_sale(offset) => @report("SALE large 1 north cap 5", offset)
     :void_of_large_sale(none) => "VOID large 1"
     :void_of_large_sale(some(quantity)) => "VOID large 1 {quantity}"
+    :report_of_caps(verb, receipt, quantity, offset) =>
+      @report("{verb.word} {verb.name} {receipt} north cap {quantity}", offset)
+    :void_of_caps(verb, receipt) => "VOID {verb.name} {receipt}"
     :stock(zone, item, span) => "STOCK {zone.name} {span.seconds} {item.name}"
     :subscribe(name, interest) => "SUB {name.name} {interest.words}"
     :low(name, interest) => "LOW {name.name} {interest.words}"
@@ -224,6 +235,30 @@ test "so it is while a sale comes back bit by bit" (steps: List<(FewOrNone, Step
   for (quantity, step) in steps {
     all.push(:say_together(2, :void_of_large_sale(quantity), :stock(:north, :cap, :longest), :time))
     all.push(step)
+  }
+
+  converse(all)
+}
+
+type ShelfStep =
+  | report(Verb, Receipt, Few)
+  | timed_report(Verb, Receipt, Few, Offset)
+  | void(Verb, Receipt)
+  | set_clock(Offset)
+
+// Nor do they often meet on one shelf in one second, so here they're all about the same caps.
+test "so it is while one shelf is counted and restocked" (steps: List<ShelfStep>) {
+  var all = List<Step>()
+  for step in steps {
+    all.push(match step {
+      :report(verb, receipt, units) => :say(2, :report_of_caps(verb, receipt, units, none))
+      :timed_report(verb, receipt, units, offset) =>
+        :say(2, :report_of_caps(verb, receipt, units, offset))
+      :void(verb, receipt) => :say(2, :void_of_caps(verb, receipt))
+      :set_clock(offset) => :set_clock(offset)
+    })
+
+    all.push(:say(2, :stock(:north, :cap, :longest)))
   }
 
   converse(all)

@@ -75,6 +75,13 @@ fn PlainServer.publish(
   time = stand_time else @now
   if @now - time >= six_hours { return "ERR too_old" }
   if time - @now > 60 { return "ERR in_the_future" }
+  if verb == "COUNT" and stand_time is none {
+    here = @unvoided().filter(report => report.zone == zone and report.item == item)
+    if here.any(report => report.verb == "DELIVER" and report.time == @now) {
+      return "ERR just_delivered"
+    }
+  }
+
   @voided.retain(forgotten => forgotten != receipt)
   @handed_back.retain(forgotten => forgotten.receipt != receipt)
   @reports.push(PlainReport { verb, receipt, zone, item, quantity, time })

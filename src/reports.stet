@@ -40,6 +40,7 @@ pub type Refusal =
   | too_many_units
   | too_old
   | in_the_future
+  | just_delivered
   | too_many_sales
   | too_many_items
   | too_many_rankings
