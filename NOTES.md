@@ -20,6 +20,8 @@ None.
 10. A refused void changes nothing.
 11. What remains of a sale depends only on its largest void, whatever order its voids arrive in and
     however often each is sent.
+12. A new count is never accepted without a time on top of a delivery in that same second.
+13. A refused count changes nothing, and leaves its receipt free.
 
 ## Stated limits
 The owner has accepted each of these.

@@ -50,7 +50,7 @@ stops reading from a client whose socket is full.
 | Command | Meaning | Its own reasons for `ERR` |
 |-|-|-|
 | `SALE stand receipt zone item quantity [time]` | A sale, which happened now unless it gives a time | `conflict`, `too_old`, `in_the_future`, `too_many_sales`, `too_many_items`, `out_of_memory` |
-| `COUNT stand receipt zone item quantity [time]` | The zone held that many units at the start of that second | as for `SALE` |
+| `COUNT stand receipt zone item quantity [time]` | The zone held that many units at the start of that second | as for `SALE`, and then `just_delivered` |
 | `DELIVER stand receipt zone item quantity [time]` | That many units were brought to the zone | as for `SALE` |
 | `VOID stand receipt` | Cancels that sale, count or delivery, at the time when it happened | `unknown_sale` |
 | `VOID stand receipt quantity` | That many of a sale's units have been handed back so far, in total. The rest stands, with its own time | `unknown_sale`, `not_a_sale`, `too_many_units` |
@@ -79,6 +79,11 @@ A *report* is a sale, a count or a delivery.
 - What's left of an item in a zone is its latest count, plus the deliveries and minus the sales dated
   in that count's second or after. Latest goes by time, and of counts in the same second, the lowest
   holds. It can go below zero. Without a count it's unknown, so count each item within six hours.
+- A new count that gives no time gets `just_delivered` if an unvoided delivery of that item to that
+  zone, from any stand, is dated in the present second, since it would be taken in twice. Send the
+  same line a second later. Two limits remain, because a count is from the start of its second:
+  **a delivery in a timed count's second is added to it, and a sale in any count's second is taken
+  off it.**
 - An item has a place in a `LOW` ranking if `left` is known and is no more than `sold`. The smallest
   `left / sold` comes first, and zero or less left counts as zero. Ties go to the larger `sold`, and
   then by the bytes of the names.
@@ -131,12 +136,14 @@ to the core and its answers back is mostly only tested, as the next section says
   them all. One with no count in the last six hours has no place, even if it's empty.
 - A sale or a delivery dated before an item's latest count doesn't change what's left, when it arrives
   or when it's voided.
+- When a new count with no time is accepted, what's left is no more than it counted.
 - A count, a delivery or a void of either leaves every best-seller ranking untouched.
 
 **Reports and voids**
 - A new report is remembered as it was given, and a sale adds exactly its units. It's only refused if
-  it's too old, too far ahead or over the quota of reports or of items, or if the core is told that
-  memory is short. The refusal says which.
+  it's too old, too far ahead or over the quota of reports or of items, if the core is told that
+  memory is short, or if it's a count with no time in the same second as a delivery to its shelf.
+  The refusal says which. It changes nothing, so the receipt stays free.
 - A receipt is remembered until the broker's clock makes its report six hours old. Until then, the
   same report is accepted again and any other is a `conflict`. Neither changes anything.
 - A plain void takes away exactly what remains of its sale, once. It's only refused if the receipt

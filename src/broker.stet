@@ -188,8 +188,15 @@ pub fn Broker.publish(
   if @ledger.lack_of_room(report.item, @quotas) is some(reason) { fail reason }
   if not has_memory { fail Refusal.out_of_memory }
 
+  // A count is from the start of its second, so a delivery that it saw would be added again.
+  if report.kind is :count and stand_time is none {
+    shelf = Shelf { zone: report.zone, item: report.item }
+    if @ledger.has_delivery(shelf, @now) { fail Refusal.just_delivered }
+  }
+
   record = Record { id, report, time }
   @ledger.add(record)
+  proof @ledger.only_deliveries_add_to_a_count(record)
   proof ledger.other_shelves_keep_their_levels(old @ledger, @ledger, record, @now)
   proof ledger.only_counts_change_the_count(old @ledger, @ledger, record, @now)
   add_to_boards(edit @boards, @ledger, @now, record, 1)

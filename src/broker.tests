@@ -191,6 +191,35 @@ test "a sale is forgotten once no window can reach it" {
   broker.ring_up(1, "mug", 1)
 }
 
+test "a count on top of a delivery gets any other refusal first" {
+  delivery = Report { kind: :delivery, zone: "north", item: "cap", quantity: 5 }
+  count = Report { ..delivery, kind: :count }
+  var broker = Broker.new(kickoff, Quotas { sales: 2 })
+  _ = broker.publish(receipt(1), delivery, none, has_memory: true)
+  expect broker.publish(receipt(2), count, none, has_memory: true) fails :just_delivered
+  expect broker.publish(receipt(2), count, none, has_memory: false) fails :out_of_memory
+  expect broker.publish(receipt(1), count, none, has_memory: true) fails :conflict
+
+  broker.ring_up(2, "cap", 1)
+  expect broker.publish(receipt(3), count, none, has_memory: true) fails :too_many_sales
+}
+
+test "a count is only held up by a delivery in the present second, until each of those is voided" {
+  delivery = Report { kind: :delivery, zone: "north", item: "cap", quantity: 5 }
+  count = Report { ..delivery, kind: :count }
+  var broker = Broker.new(kickoff)
+  for number, offset in [0, 0, -1, 1] {
+    _ = broker.publish(receipt(number), delivery, kickoff + offset, has_memory: true)
+  }
+
+  for number in 0..2 {
+    expect broker.publish(receipt(9), count, none, has_memory: true) fails :just_delivered
+    _ = broker.void(receipt(number))
+  }
+
+  _ = broker.publish(receipt(9), count, none, has_memory: true)
+}
+
 // ## Quotas
 
 test "a full broker refuses new sales, but takes repeats and voids, and recovers in time" {

@@ -197,12 +197,21 @@ pub fn Ledger.size(self) -> Int {
 pub fn Ledger.add(edit self, record: Record) {
   proved require @find(record.id) is none and not record.is_voided and @size() < max_sales
   claim @find(record.id) == record
+  claim every id: ReportId { id == record.id or @find(id) == (old self).find(id) }
+  claim @size() == (old self).size() + 1
+  claim @items().size()
+    == (old self).items().size() + if (old self).items().has(record.report.item) { 0 } else { 1 }
   claim every area: Area, period: Period, item: Text {
     @sold(area, period, item)
       == (old self).sold(area, period, item) + units_in(record, area, period, item)
   }
 
   claim differs_only_by(old self, self, record)
+  claim if record.report.kind is not :delivery {
+    every shelf: Shelf, period: Period {
+      @delivered(shelf, period) == (old self).delivered(shelf, period)
+    }
+  }
 
   @times[record.id] = record.time
   @records_by_item.increment(record.report.item)

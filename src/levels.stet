@@ -113,6 +113,13 @@ pub fn Ledger.level(self, shelf: Shelf, window: Window, now: Second) -> Level {
   @stock.level(shelf, window, now)
 }
 
+// Whether a delivery that hasn't been voided is dated in this second.
+pub fn Ledger.has_delivery(self, shelf: Shelf, time: Second) -> Bool {
+  claim result == (@delivered(shelf, last_seconds(1, time)) > 0)
+
+  @stock.deliveries.total(shelf, last_seconds(1, time)) > 0
+}
+
 pub fn Ledger.levels(
   self,
   zone: Name,

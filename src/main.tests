@@ -89,6 +89,18 @@ test "when tills race to void parts of a sale, the largest total holds" {
   })
 }
 
+test "when a count races a delivery, it's either from before the delivery or refused" {
+  with_server(() => {
+    wait(Duration.from_ms(1010 - checkpoint().at % 1000))
+    scripts = ["DELIVER a 1 east hat 50\n", "COUNT b 1 east hat 7\n"]
+    replies = simulate(only: [], () => tasks.map_index(2, i => send("stand-{i}", scripts[i])))
+    expect replies[0] == "OK\n"
+    expect send("ann", "STOCK east 600 hat\n")
+      == if replies[1] == "OK\n" { "OK 57 0\n" } else { "OK - 0\n" }
+    expect replies[1] is "OK\n" | "ERR just_delivered\n"
+  })
+}
+
 test "a stand can say when a sale happened, within reason" {
   with_server(() => {
     now = broker_time()

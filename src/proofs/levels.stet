@@ -73,6 +73,20 @@ pub proof fn only_counts_change_the_count(
   }
 }
 
+// In its own second, only a delivery can leave more on a shelf than a count saw.
+pub proof fn Ledger.only_deliveries_add_to_a_count(self, record: Record) {
+  spec shelf = Shelf { zone: record.report.zone, item: record.report.item }
+
+  require @find(record.id) == record
+
+  claim if record.report.kind is :count and not record.is_voided {
+    @left(shelf, record.time) is some(units)
+      and units <= record.report.quantity + @delivered(shelf, last_seconds(1, record.time))
+  }
+
+  prove if count_in(record, shelf) is some(count) { @times_counted(shelf, count) > 0 }
+}
+
 // Records that are six hours old make no difference to any shelf.
 pub proof fn forgetting_keeps_the_levels(before: Ledger, after: Ledger, now: Second) {
   require has_same_stock_from(before, after, now - max_window + 1)
