@@ -312,3 +312,20 @@ test "a sale doesn't get a count refused, or hide a delivery that does" {
     COUNT a 3 east hat 9              -> ERR just_delivered
     """)
 }
+
+test "a count from a fast clock is refused, and a sale or a delivery isn't" {
+  play("""
+    COUNT bob 1 north cap 30 T+50     -> ERR in_the_future
+    COUNT bob 1 north cap 30 T+1      -> ERR in_the_future
+    COUNT bob 1 north cap 30
+    LOW low north 600 1-5
+    SALE s 1 north cap 20             -> OK, NOTICE low arrive:cap:1
+    SALE s 2 north hat 1 T+60
+    DELIVER ann 1 north hat 1 T+60
+    at T+2
+    COUNT ann 2 north cap 10 T+2
+    STOCK north 600 cap               -> OK 10 20
+    at T+50
+    STOCK north 600 cap               -> OK 10 20
+    """)
+}
