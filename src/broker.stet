@@ -29,6 +29,13 @@ pub type Broker {
   // A ranking takes up room only while someone subscribes to it.
   claim every _, board in @boards { not board.views.is_empty() }
 
+  // **Counts.** Unless the clock is set back, none lies in wait to undo what's reported after it.
+  claim every method {
+    if (old @ledger).has_no_count_after(old @now) and @now >= old @now {
+      @ledger.has_no_count_after(@now)
+    }
+  }
+
 spec fn is_fresh(board: Board, scope: Scope, reports: Ledger, now: Second) -> Bool {
   match scope.subject {
     :best_sellers(area) => board.standings is :best_sellers(_) and every item: Text {
@@ -104,7 +111,11 @@ spec fn leaves_best_sellers(before: Map<Scope, Board>, after: Map<Scope, Board>)
   }
 }
 
-pub fn Broker.new(now: Second, quotas: Quotas = Quotas {}) -> Broker { Broker { now, quotas } }
+pub fn Broker.new(now: Second, quotas: Quotas = Quotas {}) -> Broker {
+  claim result.ledger.has_no_count_after(now)
+
+  Broker { now, quotas }
+}
 
 // ## Stands
 
@@ -129,7 +140,7 @@ pub fn Broker.publish(
     items = (old @ledger).items()
     if age >= max_window {
       fails :too_old
-    } else if age < -max_seconds_ahead {
+    } else if age < -max_seconds_ahead or (age < 0 and report.kind is :count) {
       fails :in_the_future
     } else if (old @ledger).size() >= @quotas.sales {
       fails :too_many_sales
@@ -416,6 +427,15 @@ pub fn Broker.set_time(edit self, now: Second) -> Set<ClientId> {
       == (old @ledger).sold(area, last_seconds(window, now), item)
   }
 
+  // While no count is ahead, the passing of time never replaces a shelf's count with another.
+  claim if (old @ledger).has_no_count_after(old @now) and now >= old @now {
+    every shelf: Shelf {
+      @ledger.latest_count(shelf, now) is none
+        or @ledger.latest_count(shelf, now) == (old @ledger).latest_count(shelf, old @now)
+    }
+  }
+
+  proof @ledger.no_count_is_later_than(@now)
   to_wake = roll_boards(edit @boards, @ledger, @now, now)
   @now = now
   @ledger.forget_before(oldest_kept(now))

@@ -474,6 +474,11 @@ fn StockTrial.report(edit self, report: Report, time: Second) -> Set<ClientId> {
 
   number = @receipts_used
   @receipts_used += 1
+  if kind is :count and time > @broker.now {
+    expect @broker.publish(receipt(number), report, time, has_memory: true) fails :in_the_future
+    return Set()
+  }
+
   @reports.push(PlainReport { verb, receipt: "{number}", zone, item, quantity, time })
   @broker.publish(receipt(number), report, time, has_memory: true)
 }

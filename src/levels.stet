@@ -59,6 +59,12 @@ pub spec fn Ledger.latest_count(self, shelf: Shelf, now: Second) -> Count? {
   latest_among(@by_time.entries(), shelf, last_seconds(max_window, now))
 }
 
+pub spec fn Ledger.has_no_count_after(self, time: Second) -> Bool {
+  every id: ReportId {
+    if @find(id) is some(record) and record.report.kind is :count { record.time <= time }
+  }
+}
+
 // **What's left.** It's the latest count, plus the deliveries and minus the sales from its second
 // on.
 pub spec fn Ledger.left(self, shelf: Shelf, now: Second) -> Int? {

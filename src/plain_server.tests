@@ -74,7 +74,7 @@ fn PlainServer.publish(
 
   time = stand_time else @now
   if @now - time >= six_hours { return "ERR too_old" }
-  if time - @now > 60 { return "ERR in_the_future" }
+  if time - @now > 60 or (verb == "COUNT" and time > @now) { return "ERR in_the_future" }
   if verb == "COUNT" and stand_time is none {
     here = @unvoided().filter(report => report.zone == zone and report.item == item)
     if here.any(report => report.verb == "DELIVER" and report.time == @now) {

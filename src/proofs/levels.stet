@@ -87,6 +87,17 @@ pub proof fn Ledger.only_deliveries_add_to_a_count(self, record: Record) {
   prove if count_in(record, shelf) is some(count) { @times_counted(shelf, count) > 0 }
 }
 
+// What holds of every receipt holds of every shelf.
+pub proof fn Ledger.no_count_is_later_than(self, time: Second) {
+  claim if @has_no_count_after(time) {
+    every shelf: Shelf, count: Count {
+      if @times_counted(shelf, count) > 0 { count.time <= time }
+    }
+  }
+
+  prove every entry in @by_time.entries() { @find(entry.value.id) == entry.value }
+}
+
 // Records that are six hours old make no difference to any shelf.
 pub proof fn forgetting_keeps_the_levels(before: Ledger, after: Ledger, now: Second) {
   require has_same_stock_from(before, after, now - max_window + 1)
