@@ -20,7 +20,8 @@ None.
 10. A refused void changes nothing.
 11. What remains of a sale depends only on its largest void, whatever order its voids arrive in and
     however often each is sent.
-12. A new count is never accepted without a time on top of a delivery in that same second.
+12. A new count is never accepted for a second that hasn't come, nor without a time on top of a
+    delivery in that same second.
 13. A refused count changes nothing, and leaves its receipt free.
 
 ## Stated limits
@@ -55,7 +56,8 @@ The owner has accepted each of these.
   accepted. Each subscription counts for 560 bytes a place, on top of what it holds.
 - A sale of several units also counts for the most parts that could be voided of it, since each has
   to be remembered. That's 36 bytes for twelve units, 230 for a thousand and 7 KB for a million.
-- Rankings and what's left follow the machine's clock, even when it's set back.
+- Rankings and what's left follow the machine's clock, even when it's set back. A count that's then
+  ahead of it is kept, and holds again when its second comes.
 - Commands and names are case-sensitive, and a line has at most 512 bytes.
 - An item that's pushed down a place has moved.
 - A connection is closed after an hour of silence if it has no subscriptions, after 30 seconds in

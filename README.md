@@ -65,8 +65,10 @@ A *report* is a sale, a count or a delivery.
   or 0 for a count. A window is 1 to 21,600 seconds (six hours), and a place is 1 to 100. Only `SUB`
   takes the zone `*`. Anything else gets `ERR bad_arguments`. A line that isn't a command gets
   `ERR unknown_command`, and ends the connection.
-- A time is in whole seconds since 1970. A report can be less than six hours old, or up to a minute
-  ahead, and takes part from its own second. A sale is in a window for as many seconds as that has.
+- A time is in whole seconds since 1970. A report can be less than six hours old, and takes part from
+  its own second. A sale is in a window for as many seconds as that has.
+- A sale or a delivery can be up to a minute ahead, but a new count that's dated after the broker's
+  present second gets `in_the_future`. **So set a device's clock by `TIME`, or give no time.**
 - The broker remembers a report until it's six hours old. Until then it's safe to send it or its void
   again, and a different report with the same stand and receipt is a `conflict`, as is another verb.
 - A void's quantity is the total handed back so far, so **a second single return is sent as 2.** The
@@ -137,6 +139,8 @@ to the core and its answers back is mostly only tested, as the next section says
 - A sale or a delivery dated before an item's latest count doesn't change what's left, when it arrives
   or when it's voided.
 - When a new count with no time is accepted, what's left is no more than it counted.
+- A new count is never accepted for a second that hasn't come. So unless the clock is set back, the
+  passing of time never replaces a shelf's count with another.
 - A count, a delivery or a void of either leaves every best-seller ranking untouched.
 
 **Reports and voids**

@@ -4,13 +4,13 @@ import ./board { Board, ClientId, Subscriber, wakes_enough }
 import ./ledger { Ledger, Record, units_in }
 import ./notices { Change, Places, View, applied, is_in_order, is_real, max_place }
 import ./quotas { Quotas }
-import ./reports { Name, Part, Refusal, Report, ReportId, Second, Sign }
+import ./reports { Kind, Name, Part, Refusal, Report, ReportId, Second, Sign }
 import ./scopes { Area, Period, Scope, Window, last_seconds, max_window }
 import ./shelves { Level, Shelf }
 import ./shortages { Shortage, is_soonest, shortage_at }
 import ./tally { is_top, max_units }
 
-const max_seconds_ahead = 60  // how far a stand's clock may be ahead of the broker's
+const max_seconds_ahead = 60  // how far a sale or a delivery may be ahead of the broker's clock
 
 pub type Broker {
   pub readonly now: Second,
@@ -195,7 +195,7 @@ pub fn Broker.publish(
 
   time = stand_time else @now
   if time < oldest_kept(@now) { fail Refusal.too_old }
-  if time > @now + max_seconds_ahead { fail Refusal.in_the_future }
+  if time > latest_allowed(report.kind, @now) { fail Refusal.in_the_future }
   if @ledger.lack_of_room(report.item, @quotas) is some(reason) { fail reason }
   if not has_memory { fail Refusal.out_of_memory }
 
@@ -408,6 +408,11 @@ spec fn lacks_only(
 
 // The first second of the longest window.
 fn oldest_kept(now: Second) -> Int { now - max_window + 1 }
+
+// When its second came, a count from the future would undo all that had been reported since.
+fn latest_allowed(kind: Kind, now: Second) -> Int {
+  if kind is :count { now } else { now + max_seconds_ahead }
+}
 
 // Moves every window, by any amount. If the clock has been set back, they move back too.
 pub fn Broker.set_time(edit self, now: Second) -> Set<ClientId> {

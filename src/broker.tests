@@ -1,6 +1,6 @@
 import ./model { PlainReport, Question, Runner }
 import ./protocol
-import ./reports { Kind, Name, Quantity }
+import ./reports { Name, Quantity }
 import ./scopes { Area, Window }
 
 const kickoff = 1_800_000_000
@@ -169,6 +169,17 @@ test "a sale can be as old as the longest window, and up to a minute ahead" {
   broker.ring_up(2, "cap", 1, kickoff + 60)
   expect broker.ring_up(3, "cap", 1, kickoff - 21_600) fails :too_old
   expect broker.ring_up(3, "cap", 1, kickoff + 61) fails :in_the_future
+}
+
+test "a new count can't be ahead, but its repeat can once the clock is set back" {
+  count = Report { kind: :count, zone: "north", item: "cap", quantity: 5 }
+  var broker = Broker.new(kickoff)
+  expect broker.publish(receipt(1), count, kickoff + 1, has_memory: true) fails :in_the_future
+  _ = broker.publish(receipt(1), count, kickoff, has_memory: true)
+
+  _ = broker.set_time(kickoff - 1)
+  _ = broker.publish(receipt(1), count, kickoff, has_memory: true)
+  expect broker.publish(receipt(2), count, kickoff, has_memory: true) fails :in_the_future
 }
 
 test "a repeat can leave out its time, but can't give another" {

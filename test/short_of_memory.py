@@ -119,7 +119,7 @@ def a_new_ranking_is_refused_unless_there_is_room_for_every_item(follow, verb, q
     assert stand.ask(filler(accepted + 2000)) == ["OK"]
 
 
-def reports_from_a_fast_clock_cannot_overrun_memory_when_their_time_comes(follow, zone, verb, quantity):
+def reports_from_a_fast_clock_cannot_overrun_memory_when_their_time_comes(follow, zone):
     runners = [Client() for _ in range(8)]
     for n, runner in enumerate(runners):
         subscriptions = [f"{follow} n{i} {zone} {600 + 32 * n + i} 1-1" for i in range(32)]
@@ -128,8 +128,13 @@ def reports_from_a_fast_clock_cannot_overrun_memory_when_their_time_comes(follow
     # These are in no ranking yet, and then they enter all 256 at once.
     stand = Client()
     soon = int(stand.ask("TIME")[0].split()[1]) + 5
-    accepted = sell_until_refused(stand, lambda n: f"{verb} s {n} north {n:064} {quantity} {soon}")
-    assert accepted > 400
+
+    def report(n):
+        # A count can't be ahead, so each item is counted now, and sells out soon.
+        item = n // 2
+        return f"SALE s {item} north {item:064} 1 {soon}" if n % 2 else f"COUNT c {item} north {item:064} 1"
+
+    assert sell_until_refused(stand, report) // 2 > 400
     for runner in runners:
         assert [runner.hear() for _ in range(32)] == [f"NOTICE n{i} arrive:{0:064}:1" for i in range(32)]
     assert stand.ask("VOID s 1") == ["OK"]
@@ -223,9 +228,9 @@ with broker("32M"):
 with broker("32M"):
     a_new_ranking_is_refused_unless_there_is_room_for_every_item("LOW", "COUNT", 0)
 with broker("64M"):
-    reports_from_a_fast_clock_cannot_overrun_memory_when_their_time_comes("SUB", "*", "SALE", 1)
+    reports_from_a_fast_clock_cannot_overrun_memory_when_their_time_comes("SUB", "*")
 with broker("64M"):
-    reports_from_a_fast_clock_cannot_overrun_memory_when_their_time_comes("LOW", "north", "COUNT", 0)
+    reports_from_a_fast_clock_cannot_overrun_memory_when_their_time_comes("LOW", "north")
 for verb in ["SALE", "COUNT", "DELIVER"]:
     with broker("32M"):
         stock_is_still_answered_when_ever_more_zones_use_up_the_memory(verb)
