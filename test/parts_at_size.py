@@ -1,5 +1,5 @@
 #!/usr/bin/env python3
-"""Fills a small broker with sales, and then voids each in as many different parts as it can have."""
+"""Fills a small broker with sales of each size, and then voids them bit by bit."""
 import os
 import socket
 import subprocess
@@ -7,7 +7,8 @@ import subprocess
 PORT = int(os.environ["PORT"])
 
 
-def void_in_parts(quantity):
+def fill_and_void(quantity):
+    """Returns how many sales there was room for."""
     stand = socket.create_connection(("127.0.0.1", PORT), timeout=60)
     lines = stand.makefile("r")
 
@@ -20,24 +21,33 @@ def void_in_parts(quantity):
         sales += 1
     assert reply == ["ERR out_of_memory"] and sales > 1000
 
-    part, remaining = 1, quantity
-    while part < remaining:
-        for start in range(0, sales, 1000):
-            voids = [f"VOID s {n} {part}" for n in range(start, min(start + 1000, sales))]
+    # Every sale has up to 20 returns, and the first thousand have up to 1,500.
+    few, many = min(quantity - 1, 20), min(quantity - 1, 1500)
+    for total in range(1, many + 1):
+        returned = sales if total <= few else 1000
+        for start in range(0, returned, 1000):
+            voids = [f"VOID s {n} {total}" for n in range(start, min(start + 1000, returned))]
             assert set(ask(*voids)) == {"OK"}
-        part, remaining = part + 1, remaining - part
 
-    # The first part is still known for a repeat.
-    assert ask("VOID s 0 1", "STOCK north 21600 cap") == ["OK", f"OK - {sales * (quantity - (part - 1))}"]
+    sold = sales * quantity - 1000 * many - (sales - 1000) * few
+    assert ask("STOCK north 21600 cap") == [f"OK - {sold}"]
+    if many > 0:
+        assert ask("VOID s 0 1", "STOCK north 21600 cap") == ["OK", f"OK - {sold}"]
+    return sales
 
 
-for quantity in [2, 100, 1_000_000]:
+room = {}
+for quantity in [1, 2, 100, 1_000_000]:
     command = [os.environ["PROGRAM"], "--listen", f"127.0.0.1:{PORT}"]
     server = subprocess.Popen(command, stdout=subprocess.PIPE, env={**os.environ, "STET_MEMORY": "16M"})
     try:
         assert server.stdout.readline().startswith(b"listening")
-        void_in_parts(quantity)
+        room[quantity] = fill_and_void(quantity)
         server.terminate()
         assert server.wait(20) == 0
     finally:
         server.kill()
+
+# The runtime's measure of memory wavers by some 100 KB, which is 1% of the room.
+print(room)
+assert min(room.values()) > 0.98 * max(room.values()), room
