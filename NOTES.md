@@ -54,8 +54,7 @@ The owner has accepted each of these.
   item, at 320 bytes each, since the clock could bring them all into it. So a subscription that would
   start a ranking is refused unless that much is free, even while one that shares a ranking is
   accepted. Each subscription counts for 560 bytes a place, on top of what it holds.
-- A sale of several units also counts for the most parts that could be voided of it, since each has
-  to be remembered. That's 36 bytes for twelve units, 230 for a thousand and 7 KB for a million.
+- A sale's quantity has no bearing on how much room it takes.
 - Rankings and what's left follow the machine's clock, even when it's set back. A count that's then
   ahead of it is kept, and holds again when its second comes.
 - Commands and names are case-sensitive, and a line has at most 512 bytes.

@@ -201,6 +201,4 @@ million sales with the same time entered 256 rankings at once.
 
 It may use all of the machine's or the container's memory, unless you set a limit such as
 `STET_MEMORY=4G`. It refuses new reports and subscriptions at 70% of that, and takes one connection
-for each MB. Toward that 70%, each sale also counts the room to remember its voided parts. That's a
-few dozen bytes for an ordinary sale, but 7 KB for one of a million units, so a full quota of those
-needs a limit of about 14 GB.
+for each MB.

@@ -315,9 +315,6 @@ pub fn Broker.void_part(edit self, id: ReportId, total: Part) -> Set<ClientId> {
   add_to_boards(edit @boards, @ledger, @now, record.only(part), -1)
 }
 
-// A void can't be refused, so there has to be memory to remember every part that could be voided.
-pub fn Broker.bytes_kept_for_parts(self) -> Int { @ledger.bytes_kept_for_parts }
-
 // Brings the boards up to date with a record that the ledger has just gained, or voided.
 fn add_to_boards(
   edit boards: Map<Scope, Board>,

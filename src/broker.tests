@@ -316,23 +316,6 @@ test "a new ranking needs room for every item, and a shared one needs none" {
   expect broker.totals_to_come() == before + 1
 }
 
-test "room is kept for the most parts that a sale can have voided, until it's forgotten" {
-  (quantity, most_parts) = each((2, 1), (3, 1), (4, 2), (10, 3), (11, 4), (1_000_000, 1413))
-  var broker = Broker.new(kickoff)
-  delivery = Report { kind: :delivery, zone: "north", item: "cap", quantity }
-  _ = broker.publish(receipt(1), delivery, none, has_memory: true)
-  broker.ring_up(2, "mug", 1)
-  expect broker.bytes_kept_for_parts() == 0
-
-  broker.ring_up(3, "cap", quantity)
-  for part in 1..=most_parts { _ = broker.void_part(receipt(3), part) }
-  expect broker.caps_sold() == quantity - most_parts
-  expect broker.bytes_kept_for_parts() == 16 + 5 * most_parts
-
-  _ = broker.set_time(kickoff + 21_600)
-  expect broker.bytes_kept_for_parts() == 0
-}
-
 test "room is kept for each subscription's places, until it ends" {
   var broker = broker_with([north(60), north(600)])
   broker.subscribe(north(60), runner("rest"), Places { first: 91, last: 100 })

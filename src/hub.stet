@@ -63,14 +63,12 @@ pub fn LiveBroker.catch_up(edit self) {
 
 pub fn LiveBroker.now(self) -> Second { @broker.now }
 
-// How many more bytes the sales, rankings and runners could need after voids and the passing of
-// time, neither of which can be refused. This includes the ranking of a scope that's `wanted`.
+// How many more bytes the rankings and runners could need after voids and the passing of time,
+// neither of which can be refused. This includes the ranking of a scope that's `wanted`.
 pub fn LiveBroker.memory_to_come(self, wanted: Scope?) -> Int {
   new_totals = if wanted is some(scope) { @broker.totals_to_follow(scope) } else { 0 }
   totals = @broker.totals_to_come() + new_totals
-  bytes = totals * bytes_per_total
-    + @broker.places_followed() * bytes_per_place
-    + @broker.bytes_kept_for_parts()
+  bytes = totals * bytes_per_total + @broker.places_followed() * bytes_per_place
   Int.of(bytes) else panic("subscriptions are refused once there's no memory for them")
 }
 

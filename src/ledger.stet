@@ -46,16 +46,6 @@ pub fn Record.only(self, part: Part) -> Record {
   Record { id: @id, report: Report { ..@report, quantity: part }, time: @time }
 }
 
-// The most memory that a report's voided parts can take. They all differ and leave a unit standing,
-// so there are no more of them than there are terms in 1 + 2 + … below its quantity.
-fn bytes_for_parts(report: Report) -> Int {
-  claim 0 <= result <= 8000
-
-  if report.kind is not :sale or report.quantity == 1 { return 0 }
-  most_parts = ((8 * report.quantity - 7).isqrt() - 1) / 2
-  16 + 5 * most_parts  // Each takes 4, and the allocator rounds up.
-}
-
 // A record's time, stand and receipt.
 type Position = (Int, Text, Text)
 type Entry = sorted.Entry<Position, Record>
@@ -65,7 +55,6 @@ pub type Ledger {
   times: Map<ReportId, Second> = Map(),
   records_by_item: Map<Text, Int> = Map(),  // how many records name each item
   stock: Stock = Stock.new(),
-  pub readonly bytes_kept_for_parts: Int = 0,
 }
   claim @by_time.is_valid() and @by_time.size <= max_sales
   claim every item: Text {
@@ -73,10 +62,6 @@ pub type Ledger {
       == @by_time.entries().count(entry => entry.value.report.item == item)
   }
   claim every _, count in @records_by_item { count > 0 }
-
-  // Each sale keeps its room until it's forgotten, whatever has been voided of it.
-  claim @bytes_kept_for_parts
-    == @by_time.entries().sum(entry => bytes_for_parts(entry.value.original()))
 
   // The two maps list the same reports, so no receipt is in the ledger twice.
   claim every id, time in @times {
@@ -215,8 +200,10 @@ pub fn Ledger.add(edit self, record: Record) {
 
   @times[record.id] = record.time
   @records_by_item.increment(record.report.item)
+  prove @records_by_item.size
+    == (old @records_by_item).size
+      + if (old @records_by_item).has(record.report.item) { 0 } else { 1 }
   @stock.add(record.report, record.time, 1)
-  @bytes_kept_for_parts += bytes_for_parts(record.original())
   _ = @by_time.put(position(record.id, record.time), record)
 }
 
@@ -300,7 +287,6 @@ fn Ledger.forget_oldest(edit self) {
 
   oldest = (@by_time.pop_first() else return).value
   if not oldest.is_voided { @stock.add(oldest.report, oldest.time, -1) }
-  @bytes_kept_for_parts -= bytes_for_parts(oldest.original())
   @times.swap_remove(oldest.id)
   item = oldest.report.item
   @records_by_item[item] -= 1

@@ -50,5 +50,25 @@ def huge_sales_that_were_voided_leave_room_for_another():
         assert stand.ask("SALE t 1 n c 1") == ["OK"]
 
 
+def room_for_sales_of(quantity):
+    with stand_of_a_broker("64M") as stand:
+        # How tightly the ledger is packed depends on which sales share a second, so they all do.
+        now = stand.ask("TIME")[0].split()[1]
+        for start in range(0, MILLION, 100):
+            replies = stand.ask(*[f"SALE s {n} north cap {quantity} {now}" for n in range(start, start + 100)])
+            if "ERR out_of_memory" in replies:
+                return start + replies.index("ERR out_of_memory")
+            assert set(replies) == {"OK"}
+    raise AssertionError("memory never ran short")
+
+
+def as_many_large_sales_fit_as_small_ones():
+    # The runtime's measure of memory wavers by some 100 KB, which is 0.2% of this room.
+    room = {quantity: room_for_sales_of(quantity) for quantity in [1, 2, 100, MILLION]}
+    print(room)
+    assert min(room.values()) > 0.99 * max(room.values()), room
+
+
 huge_sales_fit_and_one_comes_back_a_unit_at_a_time()
 huge_sales_that_were_voided_leave_room_for_another()
+as_many_large_sales_fit_as_small_ones()
