@@ -43,7 +43,8 @@ The owner has accepted each of these.
 - **A void that arrives before its report is refused,** so its stand has to send it again.
 - **Best sellers are measured in units,** and not in money.
 - **A runner needn't hear of a ranking that's already out of date.** If it changes several times
-  before the runner can be told, one notice takes the runner straight to the latest.
+  before the broker can send a notice, one takes the runner straight to the latest. Notices that
+  have been sent wait for a slow runner, however old they get.
 
 ## Other rules
 - A repeat of a report may leave out its time. If it gives one, it has to be the report's.

@@ -92,8 +92,14 @@ A *report* is a sale, a count or a delivery.
 
 A subscription starts out empty, and each `NOTICE name change…` line brings it up to date. A change is
 `arrive:item:place`, `depart:item:place` or `move:item:from:to`. Keep a place for each item, and apply
-a whole line before you show it. A runner that falls behind gets one notice for all that it missed.
-Notices that were due before a command come before its reply, so `TIME` tells you that you've caught up.
+a whole line before you show it. Notices that were due before a command come before its reply, so
+`TIME` tells you that you've caught up.
+
+A runner that pauses still gets a notice for each change, and they wait in its connection. So **apply
+all the notices that have arrived before you redraw,** or you'll show a stale ranking. Changes are
+only merged into one notice if they come before the broker can send the first of them. That happens
+while it's busy with other commands, and once the connection's buffers are full, which takes some
+300 KB or more, or thousands of short notices. Those that are already waiting are never merged.
 
 Subscriptions with the same verb, zone and window share one ranking and its totals, whatever their
 places. The broker holds 1,000,000 reports of 10,000 different items, 256 rankings, and 32

@@ -211,6 +211,19 @@ test "whatever the order of counts, deliveries and sales, runners see the same i
   })
 }
 
+test "a runner that pauses gets a notice for each change, while its socket has room" {
+  with_server(() => {
+    _ = send("ann", "SUB top north 600 1-1\n")
+    for n in 1..=50 {
+      expect send("stand", "SALE s1 {n} north item-{n} {n}\n") == "OK\n"
+    }
+
+    backlog = receive("ann")
+    expect backlog.count("NOTICE") == 50
+    expect ranking_from(backlog) == ["1 item-50"]
+  })
+}
+
 test "a runner that stops reading holds up nobody, and catches up when it reads again" {
   with_server(() => {
     _ = send("slow", "SUB top north 600 1-100\n")

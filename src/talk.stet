@@ -1,7 +1,7 @@
 // Handles one connection, which gets a reply to each line that it sends, and notices in between.
 //
-// Notices aren't queued. Each is worked out when its connection is ready to send it, so a slow
-// runner holds up nobody and skips straight to the latest ranking.
+// Notices are only queued in the socket. Each is worked out when its connection is ready to send
+// it, so a runner whose socket is full holds up nobody, and its next notice has the latest ranking.
 import net
 import tasks
 import server/listener
