@@ -2,7 +2,12 @@
 A *report* is a sale, a count or a delivery.
 
 ## Open questions
-None.
+1. **Should a count also be refused while a delivery to its shelf is dated ahead?** A device that's
+   50 seconds fast sends `DELIVER a 1 east hat 50 T+50`, and then someone counts those 50 hats. The
+   count gets `OK`, and from T+50 `STOCK` says 100. A sale from a fast clock is likewise taken off a
+   count that already left it out. The owner has let both be a minute ahead, and only a delivery in
+   the present second gets a count refused, so for now README.md warns of it. Refusing would hold
+   up that shelf's counts for up to a minute.
 
 ## Rules that must always hold
 1. If I apply my `SUB` or `LOW` notices in order, I have exactly the ranking that a fresh reckoning

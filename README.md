@@ -68,7 +68,8 @@ A *report* is a sale, a count or a delivery.
 - A time is in whole seconds since 1970. A report can be less than six hours old, and takes part from
   its own second. A sale is in a window for as many seconds as that has.
 - A sale or a delivery can be up to a minute ahead, but a new count that's dated after the broker's
-  present second gets `in_the_future`. **So set a device's clock by `TIME`, or give no time.**
+  present second gets `in_the_future`. **So set a device's clock by `TIME`, or give no time.** If a
+  shelf is counted while a sale or a delivery is still dated ahead, that's taken in twice.
 - The broker remembers a report until it's six hours old. Until then it's safe to send it or its void
   again, and a different report with the same stand and receipt is a `conflict`, as is another verb.
 - A void's quantity is the total handed back so far, so **a second single return is sent as 2.** The
@@ -152,8 +153,8 @@ to the core and its answers back is mostly only tested, as the next section says
 **Reports and voids**
 - A new report is remembered as it was given, and a sale adds exactly its units. It's only refused if
   it's too old, too far ahead or over the quota of reports or of items, if the core is told that
-  memory is short, or if it's a count with no time in the same second as a delivery to its shelf.
-  The refusal says which. It changes nothing, so the receipt stays free.
+  memory is short, or if it's a count with no time in the second of an unvoided delivery to its
+  shelf. The refusal says which. It changes nothing, so the receipt stays free.
 - A receipt is remembered until the broker's clock makes its report six hours old. Until then, the
   same report is accepted again and any other is a `conflict`. Neither changes anything.
 - A plain void takes away exactly what remains of its sale, once. It's only refused if the receipt
@@ -189,11 +190,12 @@ connection holds, and that the number of bytes kept free for later fits in 64 bi
   src/stock_cases.tests has the owner's cases for stock and for voiding part of a sale.
 - The refusals that come before the core: `bad_arguments`, `name_in_use`, `unknown_subscription`,
   `too_many_subscriptions` and a subscription's `out_of_memory`.
-- Racing clients, slow runners, timeouts, giving back a closed connection's rankings, restarts and
-  shutdown, in src/main.tests.
+- Racing clients, slow runners and when their notices are merged, timeouts, giving back a closed
+  connection's rankings, restarts and shutdown, in src/main.tests.
 - The limits' actual numbers, such as six hours or 256, since the claims use the code's constants.
 - Memory, speed, `BYE full` and the full quotas, which the scripts in test/ try on the built program.
-  That includes deciding when memory is short, and keeping enough free for voids and notices.
+  That includes deciding when memory is short, keeping enough free for voids and notices, and that
+  large sales take no more room than small ones.
 
 ## Speed
 It runs on one core. It took about 50,000 sales a second with 200 runners on 20 rankings, and about
