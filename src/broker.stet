@@ -310,7 +310,6 @@ pub fn Broker.void_part(edit self, id: ReportId, total: Part) -> Set<ClientId> {
 
   part: Part = total - record.handed_back
   @ledger.void_part(record, part)
-  proof ledger.other_shelves_keep_their_levels(old @ledger, @ledger, record, @now)
   proof ledger.only_counts_change_the_count(old @ledger, @ledger, record, @now)
   add_to_boards(edit @boards, @ledger, @now, record.only(part), -1)
 }

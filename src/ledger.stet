@@ -184,8 +184,8 @@ pub fn Ledger.add(edit self, record: Record) {
   claim @find(record.id) == record
   claim every id: ReportId { id == record.id or @find(id) == (old self).find(id) }
   claim @size() == (old self).size() + 1
-  claim @items().size()
-    == (old self).items().size() + if (old self).items().has(record.report.item) { 0 } else { 1 }
+  claim @item_count()
+    == (old self).item_count() + if (old self).items().has(record.report.item) { 0 } else { 1 }
   claim every area: Area, period: Period, item: Text {
     @sold(area, period, item)
       == (old self).sold(area, period, item) + units_in(record, area, period, item)
@@ -200,9 +200,6 @@ pub fn Ledger.add(edit self, record: Record) {
 
   @times[record.id] = record.time
   @records_by_item.increment(record.report.item)
-  prove @records_by_item.size
-    == (old @records_by_item).size
-      + if (old @records_by_item).has(record.report.item) { 0 } else { 1 }
   @stock.add(record.report, record.time, 1)
   _ = @by_time.put(position(record.id, record.time), record)
 }

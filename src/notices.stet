@@ -126,6 +126,7 @@ pub fn View.catch_up(edit self, ranking: [Text]) -> List<Change> {
   }
 
   for index, item in after {
+    // Each change so far is above the next place, which keeps them in order.
     invariant every change in changes { (change.new_place() else 0) < @places.first + index }
     invariant every other: Text {
       is_pending = after.find(other) is some(at) and at >= index
