@@ -7,8 +7,8 @@ ten minutes, or the five that will run out first, and hear only when those place
     stet build
     tmp/main --listen 127.0.0.1:7000
 
-It keeps everything in memory and has no sign-in, so run it on a private network. NOTES.md has its
-other limits.
+It keeps everything in memory and has no sign-in, so run it on a private network. Its other limits
+are under Accepted limits.
 
 ## An example
 Connect with any line client, such as `nc 127.0.0.1 7000`. One connection can be both a stand and a
@@ -105,21 +105,40 @@ while it's busy with other commands, and once the connection's buffers are full,
 Subscriptions with the same verb, zone and window share one ranking and its totals, whatever their
 places. The broker holds 1,000,000 reports of 10,000 different items, 256 rankings, and 32
 subscriptions for each connection. `SUB` and `LOW` share those, and a connection's names. `STOCK`
-needs no room.
+needs no room, and a large sale takes no more than a small one.
 
-## How runners affect each other
-Nothing that another runner subscribes to, drops or fails to read changes which items are in your
-places, or makes your notices wrong. That's where the rule stops, since they all share one machine:
-- **Others can keep you from subscribing.** The 256 rankings are first come, first served, so eight
-  connections can take them all and keep them. You can then only join a ranking that
-  someone already follows. A subscription that you have is never taken away for someone else's.
-- **Others can make you wait.** Everyone waits while a ranking is counted or moved on (see Speed),
-  and nothing limits how often a client asks for a new one. Your notices then come late, and a
-  change that's undone in the meantime is never mentioned. A report that gives no time is dated
-  when the broker gets to it.
-- **Others can use up the room.** A newcomer gets `BYE full` once the connections are all taken, and
-  rankings and subscriptions count toward the memory whose shortage refuses everyone's new reports and
-  subscriptions, even while they're empty.
+## Accepted limits
+The owner has accepted each of these.
+
+- **Nothing survives a restart.** Stands can safely refill the broker by sending their reports and
+  voids again, with their times. No reply says that it has restarted, and stock can be wrong until
+  every stand has done so.
+- **Stands and runners are trusted staff.** There's no sign-in, so anyone who can reach the port can
+  report, void and subscribe. One stand that reports 10,000 made-up items keeps any new item out for
+  six hours, even if it voids them.
+- **A delivery or a sale that's dated ahead doesn't get a count refused.** If the count already took
+  it in, it's taken in twice, until the shelf is counted again.
+- **A void that arrives before its report is refused,** so its stand has to send it again.
+- **A clock that's briefly set far ahead loses reports.** If the broker's clock makes them look six
+  hours old, they're forgotten, and they stay missing once it's put right.
+- **A notice has no deadline.** Everyone waits while a ranking is counted or moved on, and so does a
+  shutdown. The Speed section has measurements.
+- **A runner needn't hear of a ranking that's already out of date.** If it changes several times
+  before the broker can send a notice, one notice takes the runner straight to the latest.
+
+Nothing that another runner subscribes to, drops or fails to read makes your notices wrong. But all
+runners share one machine, so the others can affect you in three ways.
+
+- **They can keep you from subscribing.** The 256 rankings are first come, first served, so eight
+  connections can take them all and keep them. You can then only join a ranking that someone already
+  follows. A subscription that you have is never taken away for someone else's.
+- **They can make you wait,** since nothing limits how often a client asks for a new ranking. Your
+  notices then come late, and a change that's undone in the meantime is never mentioned. A report
+  that gives no time is dated when the broker gets to it.
+- **They can use up the room.** A newcomer gets `BYE full` once the connections are all taken. Even
+  empty rankings and subscriptions count toward memory, so runners can get every new report and
+  subscription refused. With 1 GB, that takes about 230 empty rankings and 10,000 items, or about
+  410 connections that follow all the places they can.
 
 ## What's proved
 These are about the broker's core, in src/broker.stet and the modules that it uses. Carrying commands
@@ -204,8 +223,9 @@ It runs on one core. It took about 50,000 sales a second with 200 runners on 20 
 about 350 with full quotas and 256 `LOW` rankings that every sale reached.
 
 Full quotas of reports, items and rankings used 1.6 GB. Clients wait while a new ranking is counted,
-which is 0.2 s for a million sales, or 0.05 s for a `LOW`. The longest wait measured was 23 s, when a
-million sales with the same time entered 256 rankings at once.
+which is 0.2 s for a million sales, or 0.05 s for a `LOW`. The longest wait measured so far is 57 s,
+with 256 `LOW` rankings and a million reports, of which 990,000 were sales dated over 45 of the coming
+seconds. That's a measurement, and not a bound.
 
 It may use all of the machine's or the container's memory, unless you set a limit such as
 `STET_MEMORY=4G`. It refuses new reports and subscriptions at 70% of that, and takes one connection

@@ -13,7 +13,8 @@ import ./session { Session }
 const idle_timeout = 1h  // A stand may sell nothing for a whole half.
 
 pub const options: listener.Options = listener.Options {
-  // Any connection may be the one that moves the windows, which can take 23 s with full quotas.
+  // Any connection may be the one that moves the windows. With full quotas, a wait of 57 s has been
+  // measured, and a longer one is possible.
   limits: tasks.Limits { cpu: :per_slice(5m) },
   idle_timeout,
   read_timeout: 30s,
