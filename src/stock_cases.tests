@@ -159,6 +159,20 @@ test "repeats and refusals" {
     """)
 }
 
+test "a voided count gives way to an earlier one, and a runner that follows second place hears" {
+  play("""
+    COUNT ann 1 north cap 6 T-300
+    COUNT ann 2 north hat 6 T-300
+    SALE s 1 north cap 5 T-200
+    SALE s 2 north hat 4 T-200
+    COUNT bob 1 north cap 3 T-100
+    LOW second north 600 2-2          -> OK, NOTICE second arrive:cap:2
+    VOID bob 1                        -> OK, NOTICE second depart:cap:2 arrive:hat:2
+    COUNT bob 1 north cap 3 T-100
+    STOCK north 600 cap               -> OK 1 5
+    """)
+}
+
 // ## Voiding part of a sale
 
 test "one of three scarves comes back and the tie goes by name, and then the rest is voided" {
@@ -268,6 +282,46 @@ test "the second of three caps comes back, and the shelf is no longer running ou
     """)
 }
 
+test "of returns from sales before and after a count, only the later changes what's left" {
+  play("""
+    SALE s 1 north cap 6 T-300
+    COUNT ann 1 north cap 10 T-200
+    SALE s 2 north cap 4 T-100
+    LOW low north 600 1-5             -> OK, NOTICE low arrive:cap:1
+    VOID s 1 3
+    STOCK north 600 cap               -> OK 6 7
+    VOID s 2 1                        -> OK, NOTICE low depart:cap:1
+    STOCK north 600 cap               -> OK 7 6
+    """)
+}
+
+test "part of a sale from a fast clock comes back before its second, and only the rest arrives" {
+  play("""
+    SALE s 1 north hat 3 T-100
+    SALE s 2 north cap 5 T+2
+    SUB top north 600 1-5             -> OK, NOTICE top arrive:hat:1
+    VOID s 2 3
+    STOCK north 600 cap               -> OK - 0
+    at T+2                            -> NOTICE top arrive:cap:2
+    STOCK north 600 cap               -> OK - 2
+    """)
+}
+
+test "one return reaches a zone's rankings and the stadium's, and another zone hears nothing" {
+  play("""
+    COUNT ann 1 north cap 9 T-300
+    SALE s 1 north cap 5 T-100
+    SALE s 2 north hat 4 T-100
+    SALE t 1 south cap 2 T-100
+    SALE t 2 south hat 2 T-100
+    LOW low north 600 1-5             -> OK, NOTICE low arrive:cap:1
+    SUB all * 600 1-1                 -> OK, NOTICE all arrive:cap:1
+    SUB other south 600 1-2           -> OK, NOTICE other arrive:cap:1 arrive:hat:2
+    SUB next north 600 2-2            -> OK, NOTICE next arrive:hat:2
+    VOID s 1 2                        -> OK, NOTICE low depart:cap:1, NOTICE all depart:cap:1 arrive:hat:1, NOTICE next depart:hat:2 arrive:cap:2
+    """)
+}
+
 // ## Counts that would mislead
 
 test "a count on top of a delivery is refused, and accepted a second later" {
@@ -327,5 +381,32 @@ test "a count from a fast clock is refused, and a sale or a delivery isn't" {
     STOCK north 600 cap               -> OK 10 20
     at T+50
     STOCK north 600 cap               -> OK 10 20
+    """)
+}
+
+test "a refused count's receipt is free, and a delivery that's sent again doesn't hold up a count" {
+  play("""
+    DELIVER a 1 east hat 50
+    COUNT a 2 east hat 50             -> ERR just_delivered
+    SALE a 2 east hat 5
+    at T+1
+    COUNT a 2 east hat 45             -> ERR conflict
+    DELIVER a 1 east hat 50
+    COUNT a 3 east hat 45
+    STOCK east 600 hat                -> OK 45 5
+    """)
+}
+
+// The owner has accepted this limit.
+test "a delivery from a fast clock is taken in twice, until the shelf is counted again" {
+  play("""
+    DELIVER a 1 east hat 50 T+2
+    COUNT b 1 east hat 50
+    STOCK east 600 hat                -> OK 50 0
+    at T+2
+    STOCK east 600 hat                -> OK 100 0
+    at T+3
+    COUNT b 2 east hat 50
+    STOCK east 600 hat                -> OK 50 0
     """)
 }
