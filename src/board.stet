@@ -3,7 +3,7 @@ import ./notices { Change, Places, View, has_no_repeats, max_place }
 import ./reports { Name }
 import ./shelves { Level }
 import ./shortages { Shortage, Shortages, is_soonest, shortage_at }
-import ./tally { Tally, is_top, max_units }
+import ./tally { Tally, is_top, max_tally_units }
 
 pub type ClientId = distinct Int
 
@@ -38,7 +38,7 @@ pub type Board {
   claim @standings.is_led_by(@leaders)
 
 pub fn Board.of_best_sellers(totals: Map<Text, Int>) -> Board {
-  proved require every item: Text { 0 <= total_of(totals, item) <= max_units }
+  proved require every item: Text { 0 <= total_of(totals, item) <= max_tally_units }
   claim result.views.is_empty() and result.standings is :best_sellers(_)
   claim every item: Text { result.units_of(item) == total_of(totals, item) }
 
@@ -118,7 +118,7 @@ pub spec fn wakes_enough(before: Board, after: Board, to_wake: Set<ClientId>) ->
 
 // Adds a sale's units, or takes away a void's.
 pub fn Board.add(edit self, item: Text, change: Int, edit to_wake: Set<ClientId>) {
-  proved require @standings is :best_sellers(_) and 0 <= @units_of(item) + change <= max_units
+  proved require @standings is :best_sellers(_) and 0 <= @units_of(item) + change <= max_tally_units
   claim @standings is :best_sellers(_) and every other: Text {
     @units_of(other) == (old self).units_of(other) + if other == item { change } else { 0 }
   }
@@ -129,36 +129,36 @@ pub fn Board.add(edit self, item: Text, change: Int, edit to_wake: Set<ClientId>
   rerank(@standings, edit @leaders, @views, edit to_wake)
 }
 
-// Adds the totals of the seconds that have entered the window, and takes away those that have left.
+// Adds the totals of the seconds that entered the window, and takes away those that exited it.
 pub fn Board.roll(
   edit self,
   entered: Map<Text, Int>,
-  left: Map<Text, Int>,
+  exited: Map<Text, Int>,
   edit to_wake: Set<ClientId>,
 ) {
   proved require @standings is :best_sellers(_) and every item: Text {
-    0 <= total_of(left, item) <= @units_of(item) + total_of(entered, item) <= max_units
+    0 <= total_of(exited, item) <= @units_of(item) + total_of(entered, item) <= max_tally_units
   }
 
   claim @standings is :best_sellers(_) and every item: Text {
-    @units_of(item) == (old self).units_of(item) + total_of(entered, item) - total_of(left, item)
+    @units_of(item) == (old self).units_of(item) + total_of(entered, item) - total_of(exited, item)
   }
 
   claim wakes_enough(old self, self, to_wake) and to_wake.has_all(old to_wake)
 
-  if entered.is_empty() and left.is_empty() { return }
-  if edit @standings is :best_sellers(tally) { roll_tally(edit tally, entered, left) }
+  if entered.is_empty() and exited.is_empty() { return }
+  if edit @standings is :best_sellers(tally) { roll_tally(edit tally, entered, exited) }
   rerank(@standings, edit @leaders, @views, edit to_wake)
 }
 
-fn roll_tally(edit tally: Tally, entered: Map<Text, Int>, left: Map<Text, Int>) {
+fn roll_tally(edit tally: Tally, entered: Map<Text, Int>, exited: Map<Text, Int>) {
   proved require every item: Text {
-    0 <= total_of(left, item) <= tally.units_of(item) + total_of(entered, item) <= max_units
+    0 <= total_of(exited, item) <= tally.units_of(item) + total_of(entered, item) <= max_tally_units
   }
 
   claim every item: Text {
     tally.units_of(item)
-      == (old tally).units_of(item) + total_of(entered, item) - total_of(left, item)
+      == (old tally).units_of(item) + total_of(entered, item) - total_of(exited, item)
   }
 
   for item, units in entered {
@@ -171,10 +171,10 @@ fn roll_tally(edit tally: Tally, entered: Map<Text, Int>, left: Map<Text, Int>) 
   }
 
   spec filled = tally
-  for item, units in left {
+  for item, units in exited {
     invariant every other: Text {
       tally.units_of(other)
-        == filled.units_of(other) - if _rest.has(other) { 0 } else { total_of(left, other) }
+        == filled.units_of(other) - if _rest.has(other) { 0 } else { total_of(exited, other) }
     }
 
     tally.add(item, -units)

@@ -1,14 +1,14 @@
 // The broker's state and its rules. Nothing here waits or reads the clock. A method that can change
 // a ranking returns the clients to wake.
 import ./board { Board, ClientId, Subscriber, wakes_enough }
-import ./ledger { Ledger, Record, units_in }
+import ./ledger { Ledger, Part, Record, units_in }
 import ./notices { Change, Places, View, applied, is_in_order, is_real, max_place }
 import ./quotas { Quotas }
-import ./reports { Kind, Name, Part, Refusal, Report, ReportId, Second, Sign }
+import ./reports { Kind, Name, Refusal, Report, ReportId, Second, Sign, TotalHandedBack }
 import ./scopes { Area, Period, Scope, Window, last_seconds, max_window }
 import ./shelves { Level, Shelf }
 import ./shortages { Shortage, is_soonest, shortage_at }
-import ./tally { is_top, max_units }
+import ./tally { is_top, max_tally_units }
 
 const max_seconds_ahead = 60  // how far a sale or a delivery may be ahead of the broker's clock
 
@@ -22,7 +22,7 @@ pub type Broker {
   claim every scope, board in @boards { is_fresh(board, scope, @ledger, @now) }
 
   // **Quotas.** It never holds more than they allow.
-  claim @ledger.size() <= @quotas.sales and @ledger.items().size() <= @quotas.items
+  claim @ledger.size() <= @quotas.reports and @ledger.items().size() <= @quotas.items
   claim @boards.size <= @quotas.rankings
   claim every method { @quotas == old @quotas }
 
@@ -142,7 +142,7 @@ pub fn Broker.publish(
       fails :too_old
     } else if age < -max_seconds_ahead or (age < 0 and report.kind is :count) {
       fails :in_the_future
-    } else if (old @ledger).size() >= @quotas.sales {
+    } else if (old @ledger).size() >= @quotas.reports {
       fails :too_many_sales
     } else if not items.has(report.item) and items.size() >= @quotas.items {
       fails :too_many_items
@@ -215,28 +215,28 @@ pub fn Broker.publish(
 
 pub fn Broker.void(edit self, id: ReportId) -> Set<ClientId> {
   claim if (old @ledger).find(id) is none { fails :unknown_sale } else { succeeds }
-  claim if fails or ((old @ledger).find(id) is some(sold) and sold.is_voided) {
+  claim if fails or ((old @ledger).find(id) is some(target) and target.is_voided) {
     identical(self, old self)
   }
 
-  // **Voids.** A void takes away just what its sale added, which is nothing the second time.
-  claim if (old @ledger).find(id) is some(sold) {
-    @ledger.find(id) == Record { ..sold, is_voided: true }
+  // **Voids.** A void takes away just what its report added, which is nothing the second time.
+  claim if (old @ledger).find(id) is some(target) {
+    @ledger.find(id) == Record { ..target, is_voided: true }
       and every area: Area, period: Period, item: Text {
         @ledger.sold(area, period, item)
-          == (old @ledger).sold(area, period, item) - units_in(sold, area, period, item)
+          == (old @ledger).sold(area, period, item) - units_in(target, area, period, item)
       }
   }
 
-  claim if (old @ledger).find(id) is some(voided) {
-    respects_the_count(old self, self, voided)
-      and if voided.report.kind is not :sale { leaves_best_sellers(old @boards, @boards) }
+  claim if (old @ledger).find(id) is some(target) {
+    respects_the_count(old self, self, target)
+      and if target.report.kind is not :sale { leaves_best_sellers(old @boards, @boards) }
   }
 
-  // It never hides demand in a period when the sale didn't happen.
-  claim if (old @ledger).find(id) is some(sold) {
+  // It never hides demand in a period that its report wasn't in.
+  claim if (old @ledger).find(id) is some(target) {
     every area: Area, period: Period, item: Text {
-      period.start <= sold.time < period.end
+      period.start <= target.time < period.end
         or @ledger.sold(area, period, item) == (old @ledger).sold(area, period, item)
     }
   }
@@ -258,11 +258,11 @@ pub fn Broker.void(edit self, id: ReportId) -> Set<ClientId> {
 
 // Takes the total that has been handed back of a sale so far, and cancels those of its units that
 // earlier voids haven't.
-pub fn Broker.void_part(edit self, id: ReportId, total: Part) -> Set<ClientId> {
-  claim if (old @ledger).find(id) is some(sold) {
-    if sold.report.kind is not :sale {
+pub fn Broker.void_part(edit self, id: ReportId, total: TotalHandedBack) -> Set<ClientId> {
+  claim if (old @ledger).find(id) is some(target) {
+    if target.report.kind is not :sale {
       fails :not_a_sale
-    } else if total > sold.original().quantity {
+    } else if total > target.original().quantity {
       fails :too_many_units
     } else {
       succeeds
@@ -271,29 +271,31 @@ pub fn Broker.void_part(edit self, id: ReportId, total: Part) -> Set<ClientId> {
     fails :unknown_sale
   }
 
-  // **Returns.** What remains is the least that any void has left, so neither their order nor their
+  // **Returns.** What remains is the least that any void leaves, so neither their order nor their
   // repeats can matter. The rankings count just that.
-  claim if succeeds and (old @ledger).find(id) is some(sold) {
+  claim if succeeds and (old @ledger).find(id) is some(target) {
     @ledger.find(id) is some(rest)
-      and rest.remaining() == min(sold.remaining(), sold.original().quantity - total)
+      and rest.remaining() == min(target.remaining(), target.original().quantity - total)
       and every area: Area, period: Period, item: Text {
         @ledger.sold(area, period, item) - units_in(rest, area, period, item)
-          == (old @ledger).sold(area, period, item) - units_in(sold, area, period, item)
+          == (old @ledger).sold(area, period, item) - units_in(target, area, period, item)
       }
   }
 
   // **Once only.** A refusal changes nothing, and nor does a total that has already come back.
   claim if fails { identical(self, old self) }
-  claim if (old @ledger).find(id) is some(sold) {
-    if total <= sold.original().quantity - sold.remaining() { identical(self, old self) }
+  claim if (old @ledger).find(id) is some(target) {
+    if total <= target.original().quantity - target.remaining() { identical(self, old self) }
   }
 
   // A stand that sends its sale again is never told that it's a conflict.
-  claim if (old @ledger).find(id) is some(sold) {
-    @ledger.find(id) is some(rest) and rest.original() == sold.original() and rest.time == sold.time
+  claim if (old @ledger).find(id) is some(target) {
+    @ledger.find(id) is some(rest)
+      and rest.original() == target.original()
+      and rest.time == target.time
   }
 
-  claim if (old @ledger).find(id) is some(sold) { respects_the_count(old self, self, sold) }
+  claim if (old @ledger).find(id) is some(target) { respects_the_count(old self, self, target) }
   claim every other: ReportId {
     other == id or @ledger.find(other) == (old @ledger).find(other)
   }
@@ -484,9 +486,9 @@ fn roll_boards(
         before = scope.period_at(from)
         after = scope.period_at(to)
         entered = reports.totals(area, after.outside(before))
-        left = reports.totals(area, before.outside(after))
+        exited = reports.totals(area, before.outside(after))
         proof reports.sold_rolls(area, before, after)
-        board.roll(entered, left, edit to_wake)
+        board.roll(entered, exited, edit to_wake)
       }
       :running_out(zone) => {
         items = reports.items_changing(zone, scope.window, from, to)

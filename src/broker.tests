@@ -135,7 +135,7 @@ test "a partly voided sale is repeated as it was rung up, and gets no units back
   expect broker.caps_sold() == 0
 }
 
-test "a receipt's parts are forgotten with its sale" {
+test "what was handed back is forgotten with its sale" {
   var broker = Broker.new(kickoff)
   for round in 1..=2 {
     broker.ring_up(1, "cap", 3)
@@ -155,7 +155,7 @@ test "a count or a delivery can only be voided whole, even once it has been" {
 }
 
 test "part of a sale can be voided when the quotas are full" {
-  var broker = Broker.new(kickoff, Quotas { sales: 1, items: 1 })
+  var broker = Broker.new(kickoff, Quotas { reports: 1, items: 1 })
   broker.ring_up(1, "cap", 1_000_000)
   _ = broker.void_part(receipt(1), 999_999)
   expect broker.caps_sold() == 1
@@ -205,7 +205,7 @@ test "a sale is forgotten once no window can reach it" {
 test "a count on top of a delivery gets any other refusal first" {
   delivery = Report { kind: :delivery, zone: "north", item: "cap", quantity: 5 }
   count = Report { ..delivery, kind: :count }
-  var broker = Broker.new(kickoff, Quotas { sales: 2 })
+  var broker = Broker.new(kickoff, Quotas { reports: 2 })
   _ = broker.publish(receipt(1), delivery, none, has_memory: true)
   expect broker.publish(receipt(2), count, none, has_memory: true) fails :just_delivered
   expect broker.publish(receipt(2), count, none, has_memory: false) fails :out_of_memory
@@ -234,7 +234,7 @@ test "a count is only held up by a delivery in the present second, until each of
 // ## Quotas
 
 test "a full broker refuses new sales, but takes repeats and voids, and recovers in time" {
-  var broker = Broker.new(kickoff, Quotas { sales: 2 })
+  var broker = Broker.new(kickoff, Quotas { reports: 2 })
   broker.ring_up(1, "cap", 1, kickoff - 21_599)
   broker.ring_up(2, "cap", 1)
   expect broker.ring_up(3, "cap", 1) fails :too_many_sales
@@ -256,7 +256,7 @@ test "without memory, a new sale is refused and a repeat is accepted" {
 test "counts and deliveries share the quotas with sales" {
   kind = each(Kind.count, Kind.delivery)
   cap = Report { kind, zone: "north", item: "cap", quantity: 1 }
-  var broker = Broker.new(kickoff, Quotas { sales: 2, items: 1 })
+  var broker = Broker.new(kickoff, Quotas { reports: 2, items: 1 })
   _ = broker.publish(receipt(1), cap, none, has_memory: true)
   expect broker.ring_up(2, "mug", 1) fails :too_many_items
   expect broker.publish(receipt(2), Report { ..cap, item: "mug" }, none, true) fails :too_many_items
@@ -553,8 +553,8 @@ test "after every step, stock and its rankings match a fresh reckoning" (steps: 
 // ## Parts, against a broker that sold only what remains
 
 type SaleNumber = Int where 0 <= it < 3
-type SmallPart = Int where 1 <= it <= 6
-type Comeback = void_part(SaleNumber, SmallPart) | move_clock(Seconds)
+type SmallTotal = Int where 1 <= it <= 6
+type Comeback = void_part(SaleNumber, SmallTotal) | move_clock(Seconds)
 
 // Each has its item, its quantity and its time.
 const large_sales: List<(Name, Quantity, Second)> = [
@@ -584,9 +584,9 @@ test "after parts are voided, it's as if only the rest had been sold" (steps: Li
   var broker = broker_that_sold(remaining)
   for step in steps {
     match step {
-      :void_part(number, part) => {
-        remaining[number] = min(remaining[number], large_sales[number].1 - part)
-        _ = broker.void_part(receipt(number), part)
+      :void_part(number, total) => {
+        remaining[number] = min(remaining[number], large_sales[number].1 - total)
+        _ = broker.void_part(receipt(number), total)
       }
       :move_clock(seconds) => { _ = broker.set_time(broker.now + seconds) }
     }

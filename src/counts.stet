@@ -1,6 +1,6 @@
 // Every shelf's counts, in an order that makes the one that holds quick to find.
 import sorted
-import ./quotas { max_sales }
+import ./quotas { max_reports }
 import ./reports { Quantity, Second, Sign }
 import ./scopes { Window, last_seconds }
 import ./shelves { Count, Shelf, is_latest }
@@ -47,7 +47,7 @@ pub fn Counts.latest(self, shelf: Shelf, window: Window, now: Second) -> Count? 
 
 // Adds a copy of a count, or takes one away.
 pub fn Counts.add(edit self, shelf: Shelf, count: Count, change: Sign) {
-  proved require 0 <= @copies_of(shelf, count) + change <= max_sales
+  proved require 0 <= @copies_of(shelf, count) + change <= max_reports
   claim every other_shelf: Shelf, other: Count {
     @copies_of(other_shelf, other)
       == (old self).copies_of(other_shelf, other)

@@ -1,7 +1,7 @@
 // The units that were sold from each shelf, or delivered to it, second by second.
 import ./reports { Second }
 import ./scopes { Period }
-import ./shelves { Shelf, Units, max_shelf_units }
+import ./shelves { Shelf, ShelfUnits, max_shelf_units }
 import ./timeline { Timeline }
 
 // A shelf with no units has no entry.
@@ -17,7 +17,7 @@ pub spec fn Flow.units(self, shelf: Shelf, period: Period) -> Int {
   if @timelines.get(shelf) is some(timeline) { timeline.units(period) } else { 0 }
 }
 
-pub fn Flow.total(self, shelf: Shelf, period: Period) -> Units {
+pub fn Flow.total(self, shelf: Shelf, period: Period) -> ShelfUnits {
   claim result == @units(shelf, period)
 
   if @timelines.get(shelf) is some(timeline) { timeline.total(period) } else { 0 }

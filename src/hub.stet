@@ -8,7 +8,7 @@ import tasks
 import ./board { ClientId, Subscriber }
 import ./broker { Broker }
 import ./notices { Change, Places }
-import ./reports { Part, Refusal, Report, ReportId, Second }
+import ./reports { Refusal, Report, ReportId, Second, TotalHandedBack }
 import ./scopes { Scope, Window }
 import ./shelves { Level, Shelf }
 
@@ -90,7 +90,7 @@ pub fn LiveBroker.void(edit self, id: ReportId) fails Refusal {
   wake(@broker.void(id))
 }
 
-pub fn LiveBroker.void_part(edit self, id: ReportId, total: Part) fails Refusal {
+pub fn LiveBroker.void_part(edit self, id: ReportId, total: TotalHandedBack) fails Refusal {
   claim Broker.void_part(_, id, total) called
 
   wake(@broker.void_part(id, total))

@@ -2,8 +2,8 @@
 part levels, proofs/ledger, proofs/levels
 
 import sorted
-import ./quotas { Quotas, max_sales }
-import ./reports { Name, Part, Quantity, Refusal, Report, ReportId, Second, max_quantity }
+import ./quotas { Quotas, max_reports }
+import ./reports { Name, Quantity, Refusal, Report, ReportId, Second, max_quantity }
 import ./scopes { Area, Period, Window, last_seconds, max_window }
 import ./shelves { Count, Level, Shelf, is_latest }
 import ./stock { Stock }
@@ -29,6 +29,9 @@ pub fn Record.original(self) -> Report {
 pub spec fn Record.remaining(self) -> Int {
   if @is_voided { 0 } else { @report.quantity }
 }
+
+// The units that one void takes off a sale, on top of those that had already come back.
+pub type Part = Int where 1 <= it <= max_quantity
 
 // What stands of a sale once this part is voided.
 pub fn Record.without(self, part: Part) -> Record {
@@ -56,7 +59,7 @@ pub type Ledger {
   records_by_item: Map<Text, Int> = Map(),  // how many records name each item
   stock: Stock = Stock.new(),
 }
-  claim @by_time.is_valid() and @by_time.size <= max_sales
+  claim @by_time.is_valid() and @by_time.size <= max_reports
   claim every item: Text {
     (@records_by_item.get(item) else 0)
       == @by_time.entries().count(entry => entry.value.report.item == item)
@@ -100,7 +103,7 @@ pub spec fn units_in(record: Record, area: Area, period: Period, item: Text) -> 
 
 // A fresh count of an item, which looks at every record. The claims about rankings rest on this.
 pub spec fn Ledger.sold(self, area: Area, period: Period, item: Text) -> Int {
-  claim 0 <= result <= max_sales * max_quantity
+  claim 0 <= result <= max_reports * max_quantity
 
   units_among(@by_time.entries(), area, period, item)
 }
@@ -120,7 +123,7 @@ pub fn Ledger.totals(self, area: Area, period: Period) -> Map<Text, Int> {
   proof only_the_range_counts(@by_time.entries(), start, end, area, period)
   for entry in @by_time.iter().at_least(start).less_than(end) {
     invariant _rest.is_valid() and not _rest.is_reversed()
-    invariant every left in _rest.entries() { period.start <= left.value.time < period.end }
+    invariant every later in _rest.entries() { period.start <= later.value.time < period.end }
     invariant every item: Text {
       (totals.get(item) else 0) + units_among(_rest.entries(), area, period, item)
         == @sold(area, period, item)
@@ -166,9 +169,9 @@ pub fn Ledger.item_count(self) -> Size {
 
 // Returns the reason why there's no room for another report of this item, if there is one.
 pub fn Ledger.lack_of_room(self, item: Text, quotas: Quotas) -> Refusal? {
-  claim if result is none { @size() < max_sales }
+  claim if result is none { @size() < max_reports }
 
-  if @size() >= quotas.sales { return :too_many_sales }
+  if @size() >= quotas.reports { return :too_many_sales }
   is_new = not @records_by_item.has(item)
   if is_new and @records_by_item.size >= quotas.items { :too_many_items } else { none }
 }
@@ -180,7 +183,7 @@ pub fn Ledger.size(self) -> Int {
 }
 
 pub fn Ledger.add(edit self, record: Record) {
-  proved require @find(record.id) is none and not record.is_voided and @size() < max_sales
+  proved require @find(record.id) is none and not record.is_voided and @size() < max_reports
   claim @find(record.id) == record
   claim every id: ReportId { id == record.id or @find(id) == (old self).find(id) }
   claim @size() == (old self).size() + 1

@@ -18,7 +18,7 @@ spec fn units_delivered(record: Record, shelf: Shelf, period: Period) -> Int {
 }
 
 pub spec fn Ledger.delivered(self, shelf: Shelf, period: Period) -> Int {
-  claim 0 <= result <= max_sales * max_quantity
+  claim 0 <= result <= max_reports * max_quantity
 
   @by_time.entries().sum(entry => units_delivered(entry.value, shelf, period))
 }

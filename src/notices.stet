@@ -118,8 +118,9 @@ pub fn View.catch_up(edit self, ranking: [Text]) -> List<Change> {
     }
 
     invariant every other: Text {
-      has_left = @items.find(other) is some(at) and at < index and not after.has(other)
-      applied(changes, other, @place_of(other)) == if has_left { none } else { @place_of(other) }
+      has_departed = @items.find(other) is some(at) and at < index and not after.has(other)
+      applied(changes, other, @place_of(other))
+        == if has_departed { none } else { @place_of(other) }
     }
 
     if not after.has(item) { changes.push(:departure(item, @places.first + index)) }

@@ -1,6 +1,6 @@
 // The lines that clients send, and the notices that they get. README.md describes them.
 import ./notices { Change, Place, Places }
-import ./reports { Kind, Name, Part, Quantity, Report, ReportId, Second }
+import ./reports { Kind, Name, Quantity, Report, ReportId, Second, TotalHandedBack }
 import ./scopes { Scope, Subject, Window }
 import ./shelves { Level, Shelf }
 
@@ -10,7 +10,7 @@ pub type Command =
   | time
   | publish(id: ReportId, report: Report, time: Second?)
   | void(id: ReportId)
-  | void_part(id: ReportId, total: Part)
+  | void_part(id: ReportId, total: TotalHandedBack)
   | stock(shelf: Shelf, window: Window)
   | subscribe(name: Name, scope: Scope, places: Places)
   | unsubscribe(name: Name)
@@ -62,7 +62,7 @@ fn parse_void(arguments: [Str]) -> Command? {
   id = try parse_id(stand, receipt)
   match arguments[2..] {
     [] => :void(id)
-    [units] => :void_part(id, try Part.of(try units.parse_digits(10)))
+    [units] => :void_part(id, try TotalHandedBack.of(try units.parse_digits(10)))
     else => none
   }
 }

@@ -28,9 +28,9 @@ test "only a count can be of nothing" {
 
 test "a void's quantity runs from one to a million, and ends the line" {
   for quantity in [1, 1_000_000] {
-    expect parse("VOID s r {quantity}") is :void_part(id, part)
+    expect parse("VOID s r {quantity}") is :void_part(id, total)
       and id == ReportId { stand: "s", receipt: "r" }
-      and part == quantity
+      and total == quantity
   }
 
   bad = each("0", "-1", "+1", "1.5", "1000001", "4294967297", "99999999999999999999", "1 1")

@@ -10,8 +10,8 @@ const name_characters =
 pub type Name = Text where is_name(it)
 pub type Quantity = Int where 0 <= it <= max_quantity
 
-// Some or all of a sale's units.
-pub type Part = Int where 1 <= it <= max_quantity
+// How many of a sale's units have come back so far, which is what a void's quantity gives.
+pub type TotalHandedBack = Int where 1 <= it <= max_quantity
 
 // A whole second since 1970. The range is wider than the clock's.
 pub type Second = Int where -(1 << 40) <= it <= 1 << 40
@@ -33,6 +33,7 @@ fn is_name(text: Str) -> Bool {
 }
 
 // Why a stand or a runner is turned away. The name of each case is the word in the reply.
+// Clients rely on those, so `unknown_sale` and `too_many_sales` stand for reports of every kind.
 pub type Refusal =
   | conflict
   | unknown_sale

@@ -26,7 +26,7 @@ pub spec fn is_latest(latest: Count?, period: Period, copies: fn(Count) -> Int) 
 // More than a full ledger can hold of one item.
 pub const max_shelf_units = 1 << 40
 
-pub type Units = Int where 0 <= it <= max_shelf_units
+pub type ShelfUnits = Int where 0 <= it <= max_shelf_units
 
 // What's left on a shelf, which is unknown without a count, and what it sold in some window.
-pub data Level { left: Int?, sold: Units }
+pub data Level { left: Int?, sold: ShelfUnits }

@@ -2,10 +2,10 @@
 part proofs/shortages
 
 import sorted
-import ./shelves { Level, Units }
+import ./shelves { Level, ShelfUnits }
 
 // An item that has no more left than it has sold. Less than nothing counts as nothing.
-pub data Shortage { left: Units, sold: Units } where left <= sold
+pub data Shortage { left: ShelfUnits, sold: ShelfUnits } where left <= sold
 
 // An item's share that's left, its units sold, which are negated, and its name.
 type Position = (i128, Int, Text)

@@ -1,5 +1,5 @@
 // Each item comes with what it has left and what it has sold.
-fn shortages_of(levels: [(Text, Int, Units)]) -> Shortages {
+fn shortages_of(levels: [(Text, Int, ShelfUnits)]) -> Shortages {
   var shortages = Shortages.new()
   for (item, left, sold) in levels { shortages.set(item, Level { left, sold }) }
 
@@ -12,12 +12,17 @@ expect shortages_of([("cap", 3, 3), ("mug", 4, 3), ("pin", 1, 0)]).top(9) == ["c
 expect shortages_of([("cap", 1, 9), ("mug", 1, 2), ("cap", 2, 2)]).top(9) == ["mug", "cap"]
 
 test "less than nothing counts as nothing, which comes first even with no sales" {
-  levels: List<(Text, Int, Units)> = [("cap", 1, 999), ("hat", 0, 0), ("mug", -9, 1), ("pin", 0, 2)]
+  levels: List<(Text, Int, ShelfUnits)> = [
+    ("cap", 1, 999),
+    ("hat", 0, 0),
+    ("mug", -9, 1),
+    ("pin", 0, 2),
+  ]
   expect shortages_of(levels).top(9) == ["pin", "mug", "hat", "cap"]
 }
 
 test "ties go to the larger sales, and then by name, whichever came first" {
-  levels: List<(Text, Int, Units)> = [("z", 3, 9), ("Z", 1, 3), ("a-10", 1, 3), ("a-9", 1, 3)]
+  levels: List<(Text, Int, ShelfUnits)> = [("z", 3, 9), ("Z", 1, 3), ("a-10", 1, 3), ("a-9", 1, 3)]
   expect shortages_of(each(levels, levels.reversed())).top(9) == ["z", "Z", "a-10", "a-9"]
 }
 

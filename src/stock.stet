@@ -2,7 +2,7 @@
 // item doesn't visit any other's.
 import ./counts { Counts }
 import ./flow { Flow }
-import ./quotas { max_sales }
+import ./quotas { max_reports }
 import ./reports { Kind, Report, Second, Sign }
 import ./scopes { Period, Window, max_window, last_seconds }
 import ./shelves { Count, Level, Shelf, is_latest, max_shelf_units }
@@ -34,7 +34,7 @@ pub fn Stock.add(edit self, report: Report, time: Second, sign: Sign) {
   }
 
   proved require if report.kind is :count {
-    0 <= @counts.copies_of(shelf_reported, counted) + sign <= max_sales
+    0 <= @counts.copies_of(shelf_reported, counted) + sign <= max_reports
   }
 
   claim every other: Shelf, period: Period {

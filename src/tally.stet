@@ -4,12 +4,12 @@ part proofs/tally
 import sorted
 
 // Far more than a full ledger can hold of one item.
-pub const max_units = 1 << 50
+pub const max_tally_units = 1 << 50
 
-type Units = Int where 1 <= it <= max_units
+type TallyUnits = Int where 1 <= it <= max_tally_units
 
 pub type Tally {
-  units: Map<Text, Units> = Map(),  // An item with no units has no entry.
+  units: Map<Text, TallyUnits> = Map(),  // An item with no units has no entry.
   order: sorted.SortedMap<(Int, Text), ()> = sorted.SortedMap.new(),  // Units are negated here.
 }
   claim @order.is_valid()
@@ -71,7 +71,7 @@ pub fn Tally.top(self, size: Size) -> List<Text> {
 
 // A negative `change` takes units away.
 pub fn Tally.add(edit self, item: Text, change: Int) {
-  proved require 0 <= @units_of(item) + change <= max_units
+  proved require 0 <= @units_of(item) + change <= max_tally_units
   claim every other: Text {
     @units_of(other) == (old self).units_of(other) + if other == item { change } else { 0 }
   }

@@ -1,7 +1,10 @@
 fn tally_of(changes: [(Text, Int)]) -> Tally {
   var tally = Tally.new()
   for (item, change) in changes {
-    if not (0 <= tally.units_of(item) + change <= max_units) { panic("a total is out of range") }
+    if not (0 <= tally.units_of(item) + change <= max_tally_units) {
+      panic("a total is out of range")
+    }
+
     tally.add(item, change)
   }
 

@@ -2,7 +2,7 @@
 // so adding up six hours only has to look inside the block at each end.
 import ./reports { Second }
 import ./scopes { Period }
-import ./shelves { Units, max_shelf_units }
+import ./shelves { ShelfUnits, max_shelf_units }
 
 const block_size = 512  // in seconds
 
@@ -12,7 +12,7 @@ fn span_of(number: BlockNumber) -> Period {
   Period { start: number * block_size, end: (number + 1) * block_size }
 }
 
-type Block { span: Period, total: Units = 0, seconds: Map<Second, Units> = Map() }
+type Block { span: Period, total: ShelfUnits = 0, seconds: Map<Second, ShelfUnits> = Map() }
   claim @total == @seconds.values().sum()
   claim every time, _ in @seconds { @span.has(time) }
 
@@ -22,7 +22,7 @@ spec fn Block.units(self, period: Period) -> Int {
   @seconds.entry_list().sum(entry => if period.has(entry.key) { entry.value } else { 0 })
 }
 
-fn Block.total_during(self, period: Period) -> Units {
+fn Block.total_during(self, period: Period) -> ShelfUnits {
   claim result == @units(period)
 
   if period.end <= @span.start or @span.end <= period.start { return 0 }
@@ -77,7 +77,7 @@ pub fn Timeline.is_empty(self) -> Bool {
   @blocks.is_empty()
 }
 
-pub fn Timeline.total(self, period: Period) -> Units {
+pub fn Timeline.total(self, period: Period) -> ShelfUnits {
   claim result == @units(period)
 
   var total = 0
