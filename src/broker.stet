@@ -1,5 +1,7 @@
 // The broker's state and its rules. Nothing here waits or reads the clock. A method that can change
 // a ranking returns the clients to wake.
+part memory
+
 import ./board { Board, ClientId, Subscriber }
 import ./board_upkeep {
   add_to_boards, fresh_shortage, is_fresh, leaves_best_sellers, misses_nobody, new_board,
@@ -330,29 +332,6 @@ pub fn Broker.set_time(edit self, now: Second) -> Set<ClientId> {
   to_wake
 }
 
-// The most totals that the passing of time could add, which is when every board gains every item
-// that it lacks. Time can't be refused, so there has to be memory for these.
-pub fn Broker.totals_to_come(self) -> Int {
-  claim 0 <= result <= @boards.size * @ledger.items().size()
-
-  // With the totals that the boards have, that's enough for each to have every item.
-  claim result + @boards.values().sum(board => board.item_count())
-    >= @boards.size * @ledger.items().size()
-
-  items = @ledger.item_count()
-  var count = 0
-  for _, board in @boards { count += max(items - board.item_count(), 0) }
-
-  count
-}
-
-// The most totals that a subscription to this scope could add, now or as time passes.
-pub fn Broker.totals_to_follow(self, scope: Scope) -> Size {
-  claim result == if @boards.has(scope) { 0 } else { @ledger.items().size() }
-
-  if @boards.has(scope) { 0 } else { @ledger.item_count() }
-}
-
 // ## Runners
 
 pub fn Broker.level(self, shelf: Shelf, window: Window) -> Level {
@@ -386,16 +365,6 @@ pub fn Broker.unsubscribe(edit self, scope: Scope, subscriber: Subscriber) {
   edit board = @boards.get(scope) else return
   board.unsubscribe(subscriber)
   if board.views.is_empty() { @boards.swap_remove(scope) }
-}
-
-// The places of all subscriptions together.
-pub fn Broker.places_followed(self) -> i128 {
-  claim result == @boards.values().sum(board => board.places_followed)
-
-  var count: i128 = 0
-  for _, board in @boards { count += board.places_followed }
-
-  count
 }
 
 pub fn Broker.has_notice(self, scope: Scope, subscriber: Subscriber) -> Bool {

@@ -12,12 +12,6 @@ import ./reports { Refusal, Report, ReportId, Second, TotalHandedBack }
 import ./scopes { Scope, Window }
 import ./shelves { Level, Shelf }
 
-const bytes_per_total = 320  // One with the longest name was measured at 250.
-
-// A runner's copy of an item takes up to 100 bytes. Its departure and another's arrival take 152 in
-// a notice, whose text can briefly need three times its size as it grows.
-const bytes_per_place = 560
-
 const ranking_changed = tasks.Notify.new()
 
 pub shared port Hub = LiveBroker {
@@ -63,14 +57,7 @@ pub fn LiveBroker.catch_up(edit self) {
 
 pub fn LiveBroker.now(self) -> Second { @broker.now }
 
-// How many more bytes the rankings and runners could need after voids and the passing of time,
-// neither of which can be refused. This includes the ranking of a scope that's `wanted`.
-pub fn LiveBroker.memory_to_come(self, wanted: Scope?) -> Int {
-  new_totals = if wanted is some(scope) { @broker.totals_to_follow(scope) } else { 0 }
-  totals = @broker.totals_to_come() + new_totals
-  bytes = totals * bytes_per_total + @broker.places_followed() * bytes_per_place
-  Int.of(bytes) else panic("subscriptions are refused once there's no memory for them")
-}
+pub fn LiveBroker.memory_to_come(self, wanted: Scope?) -> Int { @broker.memory_to_come(wanted) }
 
 pub fn LiveBroker.new_client(edit self) -> ClientId {
   @client_count += 1
