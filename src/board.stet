@@ -1,5 +1,5 @@
 // One ranking's rolling totals, which all of its subscribers share, whatever places they follow.
-import ./notices { Change, Places, View, has_no_repeats, max_place }
+import ./notices { Change, Places, View, max_place }
 import ./reports { Name }
 import ./shelves { Level }
 import ./shortages { Shortage, Shortages, is_soonest, shortage_at }

@@ -12,9 +12,9 @@ import ./notices { Change, Places, View, applied, is_in_order, is_real, max_plac
 import ./quotas { Quotas }
 import ./reports { Kind, Name, Refusal, Report, ReportId, Second, TotalHandedBack }
 import ./scopes { Area, Period, Scope, Window, last_seconds, max_window }
-import ./shelves { Level, Shelf }
+import ./shelves { Level, Shelf, shelf_of }
 import ./shortages { is_soonest }
-import ./tally { is_top, max_tally_units }
+import ./tally { is_top }
 
 const max_seconds_ahead = 60  // how far a sale or a delivery may be ahead of the broker's clock
 
@@ -102,7 +102,7 @@ pub fn Broker.publish(
 ) -> Set<ClientId> {
   spec is_new = (old @ledger).find(id) is none
   spec added = Record { id, report, time: stand_time else old @now }
-  spec its_shelf = Shelf { zone: report.zone, item: report.item }
+  spec its_shelf = shelf_of(report)
   spec is_untimed_count = report.kind is :count and stand_time is none
 
   // A new report is only refused for its time, a quota, lack of memory or a delivery that it may
@@ -173,7 +173,7 @@ pub fn Broker.publish(
 
   // A count is from the start of its second, so a delivery that it saw would be added again.
   if report.kind is :count and stand_time is none {
-    shelf = Shelf { zone: report.zone, item: report.item }
+    shelf = shelf_of(report)
     if @ledger.has_delivery(shelf, @now) { fail Refusal.just_delivered }
   }
 

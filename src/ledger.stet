@@ -5,7 +5,7 @@ import sorted
 import ./quotas { Quotas, max_reports }
 import ./reports { Name, Quantity, Refusal, Report, ReportId, Second, max_quantity }
 import ./scopes { Area, Period, Window, last_seconds, max_window }
-import ./shelves { Count, Level, Shelf, is_latest }
+import ./shelves { Count, Level, Shelf, is_latest, shelf_of }
 import ./stock { Stock }
 
 // A voided report is kept, so that it isn't counted if its stand sends it again. If only part of a

@@ -1,9 +1,16 @@
 // The words for a zone's stock.
-import ./reports { Name, Quantity, Second }
+import ./reports { Name, Quantity, Report, Second }
 import ./scopes { Period }
 
 // One item in one zone.
 pub data Shelf { zone: Name, item: Text }
+
+pub fn shelf_of(report: Report) -> Shelf {
+  // Claims use this as well as the code, so they wouldn't notice a slip in it.
+  claim result.zone == report.zone and result.item == report.item
+
+  Shelf { zone: report.zone, item: report.item }
+}
 
 // What a shelf held at the start of a second.
 pub data Count { time: Second, quantity: Quantity }

@@ -3,9 +3,9 @@
 import ./counts { Counts }
 import ./flow { Flow }
 import ./quotas { max_reports }
-import ./reports { Kind, Report, Second, Sign }
+import ./reports { Report, Second, Sign }
 import ./scopes { Period, Window, max_window, last_seconds }
-import ./shelves { Count, Level, Shelf, is_latest, max_shelf_units }
+import ./shelves { Count, Level, Shelf, max_shelf_units, shelf_of }
 
 pub type Stock {
   pub readonly sales: Flow = Flow.new(),
@@ -17,7 +17,7 @@ pub fn Stock.new() -> Stock { Stock {} }
 
 // Adds a report, or takes it away.
 pub fn Stock.add(edit self, report: Report, time: Second, sign: Sign) {
-  spec shelf_reported = Shelf { zone: report.zone, item: report.item }
+  spec shelf_reported = shelf_of(report)
   spec change = if sign == 1 { report.quantity } else { -report.quantity }
   spec counted = Count { time, quantity: report.quantity }
 
@@ -55,7 +55,7 @@ pub fn Stock.add(edit self, report: Report, time: Second, sign: Sign) {
       == (old @counts).copies_of(other, count) + if is_added { sign } else { 0 }
   }
 
-  shelf = Shelf { zone: report.zone, item: report.item }
+  shelf = shelf_of(report)
   match report.kind {
     :sale => @sales.add(shelf, time, sign * report.quantity)
     :delivery => @deliveries.add(shelf, time, sign * report.quantity)

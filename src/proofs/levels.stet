@@ -75,7 +75,7 @@ pub proof fn only_counts_change_the_count(
 
 // In its own second, only a delivery can leave more on a shelf than a count saw.
 pub proof fn Ledger.only_deliveries_add_to_a_count(self, record: Record) {
-  spec shelf = Shelf { zone: record.report.zone, item: record.report.item }
+  spec shelf = shelf_of(record.report)
 
   require @find(record.id) == record
 
