@@ -160,29 +160,45 @@ pub fn Broker.publish(
   claim if succeeds { misses_nobody(old @boards, @boards, result) }
 
   if @ledger.find(id) is some(earlier) {
-    is_same_time = stand_time is none or stand_time == earlier.time
-    if earlier.original() != report or not is_same_time { fail Refusal.conflict }
+    if not earlier.is_repeated_by(report, stand_time) { fail Refusal.conflict }
     return Set()
   }
 
-  time = stand_time else @now
-  if time < oldest_kept(@now) { fail Refusal.too_old }
-  if time > latest_allowed(report.kind, @now) { fail Refusal.in_the_future }
-  if @ledger.lack_of_room(report.item, @quotas) is some(reason) { fail reason }
-  if not has_memory { fail Refusal.out_of_memory }
+  if @reason_to_refuse(report, stand_time, has_memory) is some(reason) { fail reason }
 
-  // A count is from the start of its second, so a delivery that it saw would be added again.
-  if report.kind is :count and stand_time is none {
-    shelf = shelf_of(report)
-    if @ledger.has_delivery(shelf, @now) { fail Refusal.just_delivered }
-  }
-
-  record = Record { id, report, time }
+  record = Record { id, report, time: stand_time else @now }
   @ledger.add(record)
   proof @ledger.only_deliveries_add_to_a_count(record)
   proof ledger.other_shelves_keep_their_levels(old @ledger, @ledger, record, @now)
   proof ledger.only_counts_change_the_count(old @ledger, @ledger, record, @now)
   add_to_boards(edit @boards, @ledger, @now, record, 1)
+}
+
+// Returns the first reason why a new report can't be accepted, if there is one.
+fn Broker.reason_to_refuse(
+  self,
+  report: Report,
+  stand_time: Second?,
+  has_memory: Bool,
+) -> Refusal? {
+  time = stand_time else @now
+  if time < oldest_kept(@now) { return :too_old }
+  if time > latest_allowed(report.kind, @now) { return :in_the_future }
+  if @ledger.lack_of_room(report.item, @quotas) is some(reason) { return reason }
+  if not has_memory { return :out_of_memory }
+  if @may_count_a_delivery_twice(report, stand_time) { return :just_delivered }
+  none
+}
+
+// When its second came, a count from the future would undo all that had been reported since.
+fn latest_allowed(kind: Kind, now: Second) -> Int {
+  if kind is :count { now } else { now + max_seconds_ahead }
+}
+
+// A count with no time is from the start of the present second, so a delivery that it saw in that
+// second would be added to it again.
+fn Broker.may_count_a_delivery_twice(self, report: Report, stand_time: Second?) -> Bool {
+  report.kind is :count and stand_time is none and @ledger.has_delivery(shelf_of(report), @now)
 }
 
 pub fn Broker.void(edit self, id: ReportId) -> Set<ClientId> {
@@ -292,11 +308,6 @@ pub fn Broker.void_part(edit self, id: ReportId, total: TotalHandedBack) -> Set<
 
 // The first second of the longest window.
 fn oldest_kept(now: Second) -> Int { now - max_window + 1 }
-
-// When its second came, a count from the future would undo all that had been reported since.
-fn latest_allowed(kind: Kind, now: Second) -> Int {
-  if kind is :count { now } else { now + max_seconds_ahead }
-}
 
 // Moves every window, by any amount. If the clock has been set back, they move back too.
 pub fn Broker.set_time(edit self, now: Second) -> Set<ClientId> {

@@ -25,6 +25,11 @@ pub fn Record.original(self) -> Report {
   Report { ..@report, quantity: @report.quantity + @handed_back }
 }
 
+// Whether a stand is sending this record's report again. It may leave out the time.
+pub fn Record.is_repeated_by(self, report: Report, stand_time: Second?) -> Bool {
+  @original() == report and (stand_time is none or stand_time == @time)
+}
+
 // The units that still count.
 pub spec fn Record.remaining(self) -> Int {
   if @is_voided { 0 } else { @report.quantity }
