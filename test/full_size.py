@@ -2,15 +2,13 @@
 """Fills the built broker to its quotas, and checks every runner against a fresh count."""
 import collections
 import contextlib
-import os
 import random
-import socket
-import subprocess
 import time
+
+from harness import Follower, broker
 
 SALES, ITEMS, RANKINGS, RUNNERS = 1_000_000, 10_000, 256, 500
 ZONES = ["north", "south", "east", "west"]
-PORT = int(os.environ["PORT"])
 
 rng = random.Random(1)
 sales = {}  # (zone, item, quantity, time) by receipt, for those that haven't been voided
@@ -18,40 +16,6 @@ sales = {}  # (zone, item, quantity, time) by receipt, for those that haven't be
 
 def long_name(number):
     return str(number).rjust(64, "x")
-
-
-class Client:
-    def __init__(self):
-        self.socket = socket.create_connection(("127.0.0.1", PORT), timeout=60)
-        self.lines = self.socket.makefile("r")
-        self.places = collections.defaultdict(dict)  # by subscription, and then by item
-
-    def ask(self, *commands):
-        self.socket.sendall("".join(f"{command}\n" for command in commands).encode())
-        return [self.next_reply() for _ in commands]
-
-    def tell(self, commands):
-        for start in range(0, len(commands), 1000):
-            assert set(self.ask(*commands[start:start + 1000])) == {"OK"}
-
-    def next_reply(self):
-        while (line := self.lines.readline()).startswith("NOTICE"):
-            self.apply(line)
-        return line.strip()
-
-    def apply(self, notice):
-        _, subscription, *changes = notice.split()
-        places = self.places[subscription]
-        before = dict(places)
-        for change in changes:
-            kind, item, *numbers = change.split(":")
-            assert places.pop(item, None) == (None if kind == "arrive" else int(numbers[0]))
-            if kind != "depart":
-                places[item] = int(numbers[-1])
-        assert places != before
-
-    def time(self):
-        return int(self.ask("TIME")[0].split()[1])
 
 
 def sale(receipt, item, when):
@@ -77,7 +41,7 @@ def timed(job):
 
 
 def main():
-    stand = Client()
+    stand = Follower()
     now = stand.time()
 
     # These are an hour or two old, so none of them reaches the edge of a window during the test.
@@ -86,7 +50,7 @@ def main():
         stand.tell(lines)
     assert stand.ask("SALE s r north one-item-too-many 1") == ["ERR too_many_items"]
 
-    runners = [Client() for _ in range(RUNNERS)]
+    runners = [Follower() for _ in range(RUNNERS)]
     with timed("two rankings of them all, for 250 runners"):
         for n, runner in enumerate(runners[:250]):
             runner.tell([f"SUB top * {21_600 - n % 2} 1-100"])
@@ -117,14 +81,8 @@ def main():
 
     # With no more commands, the real clock has to empty the shortest windows.
     while any(stand.places.values()):
-        stand.apply(stand.lines.readline())
+        stand.apply(stand.hear())
 
 
-server = subprocess.Popen([os.environ["PROGRAM"], "--listen", f"127.0.0.1:{PORT}"], stdout=subprocess.PIPE)
-try:
-    assert server.stdout.readline().startswith(b"listening")
+with broker():
     main()
-    server.terminate()
-    assert server.wait(20) == 0
-finally:
-    server.kill()

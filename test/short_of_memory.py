@@ -1,68 +1,17 @@
 #!/usr/bin/env python3
 """Runs the built broker with little memory, which a scene can't do."""
-import contextlib
-import os
 import random
-import socket
-import subprocess
 import time
 
-PORT = int(os.environ["PORT"])
+from harness import Client, broker, report_until_refused
 
 
-@contextlib.contextmanager
-def broker(memory):
-    command = [os.environ["PROGRAM"], "--listen", f"127.0.0.1:{PORT}"]
-    server = subprocess.Popen(command, stdout=subprocess.PIPE, env={**os.environ, "STET_MEMORY": memory})
-    try:
-        assert server.stdout.readline().startswith(b"listening")
-        yield
-        server.terminate()
-        assert server.wait(20) == 0
-    finally:
-        server.kill()
-
-
-class Client:
-    def __init__(self):
-        # With small buffers, a notice that hasn't been read stays in the broker's memory.
-        self.socket = socket.socket()
-        self.socket.setsockopt(socket.SOL_SOCKET, socket.SO_RCVBUF, 16_384)
-        self.socket.setsockopt(socket.IPPROTO_TCP, socket.TCP_MAXSEG, 1400)
-        self.socket.settimeout(60)
-        self.socket.connect(("127.0.0.1", PORT))
-        self.lines = self.socket.makefile("r")
-
-    def ask(self, *commands):
-        self.socket.sendall("".join(f"{command}\n" for command in commands).encode())
-        return [self.hear() for _ in commands]
-
-    def ask_past_notices(self, command):
-        [line] = self.ask(command)
-        while line.startswith("NOTICE"):
-            line = self.hear()
-        return line
-
-    def hear(self):
-        return self.lines.readline().strip()
-
-    def close(self):
-        self.lines.close()
-        self.socket.close()
-
-
-def sell_until_refused(stand, sale):
-    """Sends sale(0), sale(1) and so on, and returns how many were accepted before memory ran short."""
-    for receipt in range(1_000_000):
-        [reply] = stand.ask(sale(receipt))
-        if reply != "OK":
-            assert reply == "ERR out_of_memory", reply
-            return receipt
-    raise AssertionError("memory never ran short")
+def connect():
+    return Client(small_buffers=True)
 
 
 def sales_are_refused_but_voids_and_notices_go_on():
-    stand, runner = Client(), Client()
+    stand, runner = connect(), connect()
     assert stand.ask("SALE s 1 north cap 2", "SALE s 2 north mug 1") == ["OK", "OK"]
     assert runner.ask("SUB top north 600 1-5") == ["OK"]
     assert runner.hear() == "NOTICE top arrive:cap:1 arrive:mug:2"
@@ -73,21 +22,21 @@ def sales_are_refused_but_voids_and_notices_go_on():
     # The runtime's measure of memory wavers by some 100 KB, so the first refusal isn't final. To
     # get well past it, void items with short names out of many rankings. The room that's then kept
     # for them to come back is over 1 MB more than they took.
-    assert set(stand.ask(*[f"SALE west {n} west {n} 1" for n in range(300)])) == {"OK"}
-    spares = Client()
+    stand.tell([f"SALE west {n} west {n} 1" for n in range(300)])
+    spares = connect()
     for i in range(32):
         assert spares.ask_past_notices(f"SUB n{i} west {600 + i} 1-1") == "OK"
-    assert sell_until_refused(stand, filler) > 10_000
-    assert set(stand.ask(*[f"VOID west {n}" for n in range(300)])) == {"OK"}
+    assert report_until_refused(stand, filler) > 10_000
+    stand.tell([f"VOID west {n}" for n in range(300)])
 
     assert stand.ask("SALE s 3 north pin 9", "SUB more north 600 1-5") == ["ERR out_of_memory"] * 2
     assert stand.ask("SALE s 1 north cap 2", "SALE s 1 north cap 3") == ["OK", "ERR conflict"]
     assert stand.ask("VOID s 3", "UNSUB more") == ["ERR unknown_sale", "ERR unknown_subscription"]
 
     # Even a stand that has only just connected can void.
-    assert Client().ask("VOID s 1") == ["OK"]
+    assert connect().ask("VOID s 1") == ["OK"]
     assert runner.hear() == "NOTICE top depart:cap:1 move:mug:2:1"
-    assert set(stand.ask(*[f"VOID {0:064} {receipt:064}" for receipt in range(1000)])) == {"OK"}
+    stand.tell([f"VOID {0:064} {receipt:064}" for receipt in range(1000)])
 
     # Rankings that are given up make room again.
     for i in range(32):
@@ -96,7 +45,7 @@ def sales_are_refused_but_voids_and_notices_go_on():
 
 
 def a_new_ranking_is_refused_unless_there_is_room_for_every_item(follow, verb, quantity):
-    stand, runner = Client(), Client()
+    stand, runner = connect(), connect()
     for n in range(10_000):
         assert stand.ask(f"{verb} s {n} north {n:064} {quantity}") == ["OK"]
     assert runner.ask_past_notices(f"{follow} first north 600 1-1") == "OK"
@@ -106,7 +55,7 @@ def a_new_ranking_is_refused_unless_there_is_room_for_every_item(follow, verb, q
 
     # Leave room for about half of a ranking's 3 MB.
     assert runner.ask_past_notices(f"{follow} spare east 600 1-1") == "OK"
-    accepted = sell_until_refused(stand, filler)
+    accepted = report_until_refused(stand, filler)
     assert runner.ask("UNSUB spare") == ["OK"]
     for receipt in range(accepted, accepted + 2000):
         assert stand.ask(filler(receipt)) == ["OK"]
@@ -120,21 +69,21 @@ def a_new_ranking_is_refused_unless_there_is_room_for_every_item(follow, verb, q
 
 
 def reports_from_a_fast_clock_cannot_overrun_memory_when_their_time_comes(follow, zone):
-    runners = [Client() for _ in range(8)]
+    runners = [connect() for _ in range(8)]
     for n, runner in enumerate(runners):
         subscriptions = [f"{follow} n{i} {zone} {600 + 32 * n + i} 1-1" for i in range(32)]
-        assert set(runner.ask(*subscriptions)) == {"OK"}
+        runner.tell(subscriptions)
 
     # These are in no ranking yet, and then they enter all 256 at once.
-    stand = Client()
-    soon = int(stand.ask("TIME")[0].split()[1]) + 5
+    stand = connect()
+    soon = stand.time() + 5
 
     def report(n):
         # A count can't be ahead, so each item is counted now, and sells out soon.
         item = n // 2
         return f"SALE s {item} north {item:064} 1 {soon}" if n % 2 else f"COUNT c {item} north {item:064} 1"
 
-    assert sell_until_refused(stand, report) // 2 > 400
+    assert report_until_refused(stand, report) // 2 > 400
     for runner in runners:
         assert [runner.hear() for _ in range(32)] == [f"NOTICE n{i} arrive:{0:064}:1" for i in range(32)]
     assert stand.ask("VOID s 1") == ["OK"]
@@ -142,21 +91,21 @@ def reports_from_a_fast_clock_cannot_overrun_memory_when_their_time_comes(follow
 
 def stock_is_still_answered_when_ever_more_zones_use_up_the_memory(verb):
     # Zones have no quota, and each has its own stock.
-    stand = Client()
+    stand = connect()
     assert stand.ask("COUNT c 1 north cap 7") == ["OK"]
-    assert sell_until_refused(stand, lambda n: f"{verb} s {n} zone-{n} cap 1") > 10_000
+    assert report_until_refused(stand, lambda n: f"{verb} s {n} zone-{n} cap 1") > 10_000
     assert stand.ask("STOCK north 60 cap", "VOID c 1", "STOCK north 60 cap") == ["OK 7 0", "OK", "OK - 0"]
 
 
 def runners_stay_connected_when_their_empty_places_fill():
     # These fill every place at once, after subscriptions and other sales have used up the memory.
-    stand = Client()
-    soon = int(stand.ask("TIME")[0].split()[1]) + 5
-    assert set(stand.ask(*[f"SALE s {n} north {n:064} 1 {soon}" for n in range(100)])) == {"OK"}
-    runners = [Client() for _ in range(50)]
+    stand = connect()
+    soon = stand.time() + 5
+    stand.tell([f"SALE s {n} north {n:064} 1 {soon}" for n in range(100)])
+    runners = [connect() for _ in range(50)]
     replies = [runner.ask(*[f"SUB n{i} north 600 1-100" for i in range(32)]) for runner in runners]
     assert replies[:20] == [["OK"] * 32] * 20
-    sell_until_refused(stand, lambda n: f"SALE {0:064} {n:064} south {0:064} 1")
+    report_until_refused(stand, lambda n: f"SALE {0:064} {n:064} south {0:064} 1")
 
     arrivals = " ".join(f"arrive:{n:064}:{n + 1}" for n in range(100))
     for runner, its_replies in zip(runners, replies):
@@ -166,9 +115,9 @@ def runners_stay_connected_when_their_empty_places_fill():
 
 
 def nobody_is_cut_off_however_memory_is_used_up(rng, megabytes):
-    stand, *runners = [Client() for _ in range(megabytes)]  # as many as it takes
+    stand, *runners = [connect() for _ in range(megabytes)]  # as many as it takes
     items, rankings = rng.choice([100, 10_000]), rng.choice([1, 4, 256])
-    sale_time = int(stand.ask("TIME")[0].split()[1]) + rng.choice([0, 2])
+    sale_time = stand.time() + rng.choice([0, 2])
 
     def offer(client, command):
         assert client.ask_past_notices(command) in ("OK", "ERR out_of_memory")
@@ -178,7 +127,7 @@ def nobody_is_cut_off_however_memory_is_used_up(rng, megabytes):
             offer(stand, f"SALE s {n} north {n:064} 1 {sale_time}")
 
     def sell_elsewhere():
-        sell_until_refused(stand, lambda n: f"SALE {0:064} {n:064} south {0:064} 1")
+        report_until_refused(stand, lambda n: f"SALE {0:064} {n:064} south {0:064} 1")
 
     def subscribe():
         for runner in runners:
@@ -198,14 +147,14 @@ def nobody_is_cut_off_however_memory_is_used_up(rng, megabytes):
 
 def a_full_broker_turns_away_newcomers_and_keeps_its_runners():
     # Half of 32 MB, at 512 KB each, is 32 connections.
-    runners = [Client() for _ in range(31)]
+    runners = [connect() for _ in range(31)]
     for runner in runners:
         assert runner.ask("SUB top north 600 1-5") == ["OK"]
-    stand = Client()
+    stand = connect()
     assert stand.ask("SALE s 1 south cap 1") == ["OK"]
 
     time.sleep(6)  # After 5 s, a listener that evicted quiet clients would take a runner's place.
-    newcomer = Client()
+    newcomer = connect()
     assert newcomer.ask("SALE s 2 north mug 9") == ["BYE full"]
     assert newcomer.lines.read() == ""
     newcomer.close()
@@ -216,7 +165,7 @@ def a_full_broker_turns_away_newcomers_and_keeps_its_runners():
 
     runners.pop().close()
     deadline = time.monotonic() + 20
-    while (reply := Client().ask("VOID s 2")) == ["BYE full"] and time.monotonic() < deadline:
+    while (reply := connect().ask("VOID s 2")) == ["BYE full"] and time.monotonic() < deadline:
         time.sleep(0.1)
     assert reply == ["ERR unknown_sale"]
 

@@ -2,47 +2,17 @@
 """Follows eight zones' stock on the built broker, which has to keep up with a thousand sales a second."""
 import collections
 import fractions
-import os
 import random
-import socket
-import subprocess
 import time
 
+from harness import Follower, broker
+
 REMEMBERED, ITEMS, ZONES, NEW_SALES = 200_000, 500, 8, 10_000
-PORT = int(os.environ["PORT"])
-
-
-class Client:
-    def __init__(self):
-        self.socket = socket.create_connection(("127.0.0.1", PORT), timeout=60)
-        self.lines = self.socket.makefile("r")
-        self.places = collections.defaultdict(dict)  # by subscription, and then by item
-
-    def ask(self, commands):
-        replies = []
-        for start in range(0, len(commands), 1000):
-            batch = commands[start:start + 1000]
-            self.socket.sendall("".join(f"{command}\n" for command in batch).encode())
-            replies += [self.next_reply() for _ in batch]
-        return replies
-
-    def tell(self, commands):
-        assert set(self.ask(commands)) == {"OK"}
-
-    def next_reply(self):
-        while (line := self.lines.readline()).startswith("NOTICE"):
-            _, subscription, *changes = line.split()
-            places = self.places[subscription]
-            for kind, item, *numbers in (change.split(":") for change in changes):
-                assert places.pop(item, None) == (None if kind == "arrive" else int(numbers[0]))
-                if kind != "depart":
-                    places[item] = int(numbers[-1])
-        return line.strip()
 
 
 def trade(rng, pick_item):
-    client = Client()
-    now = int(client.ask(["TIME"])[0].split()[1])
+    client = Follower()
+    now = client.time()
     shelves = [(f"zone-{zone}", f"item-{item}") for zone in range(ZONES) for item in range(ITEMS)]
     left, sold = {shelf: rng.randrange(250) for shelf in shelves}, collections.Counter()
 
@@ -65,7 +35,7 @@ def trade(rng, pick_item):
     print(f"{rate:.0f} sales a second", flush=True)
     assert rate >= 1000
 
-    replies = client.ask([f"STOCK {zone} 21600 {item}" for zone, item in shelves])
+    replies = client.ask(*[f"STOCK {zone} 21600 {item}" for zone, item in shelves])
     assert replies == [f"OK {left[shelf]} {sold[shelf]}" for shelf in shelves]
 
     def urgency(shelf):
@@ -78,11 +48,11 @@ def trade(rng, pick_item):
 
 def follow_a_busy_zone_with_every_ranking():
     # Each item sells in every second, so each tick has every ranking work out every level again.
-    stand, items = Client(), 20
-    start = int(stand.ask(["TIME"])[0].split()[1]) - 21_000
+    stand, items = Follower(), 20
+    start = stand.time() - 21_000
     stand.tell([f"COUNT c {n} north item-{n} 0 {start}" for n in range(items)])
     stand.tell([f"SALE s {n} north item-{n % items} 1 {start + n // items}" for n in range(items * 21_060)])
-    runners = [Client() for _ in range(8)]
+    runners = [Follower() for _ in range(8)]
     for n, runner in enumerate(runners):
         runner.tell([f"LOW n{i} north {20_000 + 32 * n + i} 1-5" for i in range(32)])
 
@@ -96,16 +66,9 @@ def follow_a_busy_zone_with_every_ranking():
 
 # Sales are spread over the items, and then they're all of one shirt.
 rng = random.Random(1)
-for trial in [
-    lambda: trade(rng, lambda: rng.randrange(ITEMS)),
-    lambda: trade(rng, lambda: 0),
-    follow_a_busy_zone_with_every_ranking,
-]:
-    server = subprocess.Popen([os.environ["PROGRAM"], "--listen", f"127.0.0.1:{PORT}"], stdout=subprocess.PIPE)
-    try:
-        assert server.stdout.readline().startswith(b"listening")
-        trial()
-        server.terminate()
-        assert server.wait(20) == 0
-    finally:
-        server.kill()
+with broker():
+    trade(rng, lambda: rng.randrange(ITEMS))
+with broker():
+    trade(rng, lambda: 0)
+with broker():
+    follow_a_busy_zone_with_every_ranking()
