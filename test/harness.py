@@ -98,11 +98,15 @@ class Follower(Client):
         assert places != before
 
 
-def report_until_refused(stand, report):
-    """Sends report(0), report(1) and so on, and returns how many were accepted before memory ran short."""
-    for receipt in range(1_000_000):
-        [reply] = stand.ask(report(receipt))
-        if reply != "OK":
-            assert reply == "ERR out_of_memory", reply
-            return receipt
+def report_until_refused(stand, report, at_once=1):
+    """Sends report(0), report(1) and so on, and returns how many came before the first that memory was short for.
+
+    Sending several at once is faster, but some after that one may then be accepted too.
+    """
+    for start in range(0, 1_000_000, at_once):
+        replies = stand.ask(*[report(receipt) for receipt in range(start, start + at_once)])
+        for receipt, reply in enumerate(replies, start):
+            if reply != "OK":
+                assert reply == "ERR out_of_memory", reply
+                return receipt
     raise AssertionError("memory never ran short")
