@@ -1,20 +1,34 @@
 import ./model { PlainReport, Question, Runner }
 import ./protocol
-import ./reports { Name, Quantity }
-import ./scopes { Area, Window }
+import ./reports { Quantity }
 
 const kickoff = 1_800_000_000
 
 fn receipt(number: Int) -> ReportId { ReportId { stand: "s1", receipt: "{number}" } }
 
-// Sells in the north concourse.
+// Publishes a report about the north concourse, as `ring_up`, `count` and `deliver` do.
+fn Broker.report(
+  edit self,
+  kind: Kind,
+  number: Int,
+  item: Name,
+  quantity: Quantity,
+  time: Second? = none,
+  has_memory: Bool = true,
+) {
+  _ = @publish(receipt(number), Report { kind, zone: "north", item, quantity }, time, has_memory)
+}
+
 fn Broker.ring_up(edit self, number: Int, item: Name, quantity: Quantity, time: Second? = none) {
-  _ = @publish(
-    receipt(number),
-    Report { kind: :sale, zone: "north", item, quantity },
-    time,
-    has_memory: true,
-  )
+  @report(:sale, number, item, quantity, time)
+}
+
+fn Broker.count(edit self, number: Int, item: Name, quantity: Quantity, time: Second? = none) {
+  @report(:count, number, item, quantity, time)
+}
+
+fn Broker.deliver(edit self, number: Int, item: Name, quantity: Quantity, time: Second? = none) {
+  @report(:delivery, number, item, quantity, time)
 }
 
 fn north(window: Window) -> Scope { Scope { subject: :best_sellers(:zone("north")), window } }
@@ -24,6 +38,8 @@ fn runner(name: Name) -> Subscriber { Subscriber { client: ClientId(1), name } }
 const top_three = Places { first: 1, last: 3 }
 
 fn Broker.leaders(self, scope: Scope) -> List<Text> { @boards[scope].leaders }
+
+fn Broker.caps_sold(self) -> Int { @level(Shelf { zone: "north", item: "cap" }, 600).sold }
 
 fn broker_with(scopes: [Scope]) -> Broker {
   var broker = Broker.new(kickoff)
@@ -53,6 +69,58 @@ test "a sale counts from its own second, for as many seconds as the window has" 
   }
 }
 
+test "subscriptions to different places share a board, until the last of them ends" {
+  var broker = broker_with([north(600)])
+  broker.subscribe(north(600), runner("rest"), Places { first: 2, last: 9 })
+  expect broker.boards.size == 1
+
+  broker.unsubscribe(north(600), runner("top"))
+  broker.ring_up(1, "cap", 2)
+  broker.ring_up(2, "mug", 1)
+  expect broker.take_notice(north(600), runner("rest")) == [:arrival("mug", 2)]
+
+  broker.unsubscribe(north(600), runner("rest"))
+  expect broker.boards.is_empty()
+}
+
+// ## Repeats
+
+test "a repeat can leave out its time, but can't give another" {
+  var broker = Broker.new(kickoff)
+  broker.ring_up(1, "cap", 1)
+  _ = broker.set_time(kickoff + 5)
+  broker.ring_up(1, "cap", 1)
+  broker.ring_up(1, "cap", 1, kickoff)
+  expect broker.ring_up(1, "cap", 1, kickoff + 5) fails :conflict
+}
+
+test "a voided sale stays voided if both are sent again" {
+  var broker = broker_with([north(600)])
+  broker.ring_up(1, "cap", 5)
+  broker.ring_up(2, "cap", 1)
+  broker.ring_up(3, "mug", 2)
+  for _ in 0..2 {
+    _ = broker.void(receipt(1))
+    broker.ring_up(1, "cap", 5)
+    expect broker.leaders(north(600)) == ["mug", "cap"]
+  }
+}
+
+test "a partly voided sale is repeated as it was rung up, and gets no units back" {
+  var broker = Broker.new(kickoff)
+  broker.ring_up(1, "cap", 12)
+  _ = broker.void_part(receipt(1), 1)
+  broker.ring_up(1, "cap", 12)
+  expect broker.ring_up(1, "cap", 11) fails :conflict
+  expect broker.caps_sold() == 11
+
+  _ = broker.void(receipt(1))
+  broker.ring_up(1, "cap", 12)
+  expect broker.caps_sold() == 0
+}
+
+// ## Voids
+
 test "a void of an old sale takes nothing from a later period" {
   var broker = broker_with([north(60), north(600)])
   broker.ring_up(1, "cap", 5)
@@ -69,36 +137,6 @@ test "a void of an old sale takes nothing from a later period" {
   _ = broker.set_time(kickoff + 601)
   expect broker.leaders(north(600)) == ["cap", "mug"]
 }
-
-test "a voided sale stays voided if both are sent again" {
-  var broker = broker_with([north(600)])
-  broker.ring_up(1, "cap", 5)
-  broker.ring_up(2, "cap", 1)
-  broker.ring_up(3, "mug", 2)
-  for _ in 0..2 {
-    _ = broker.void(receipt(1))
-    broker.ring_up(1, "cap", 5)
-    expect broker.leaders(north(600)) == ["mug", "cap"]
-  }
-}
-
-test "subscriptions to different places share a board, until the last of them ends" {
-  var broker = broker_with([north(600)])
-  broker.subscribe(north(600), runner("rest"), Places { first: 2, last: 9 })
-  expect broker.boards.size == 1
-
-  broker.unsubscribe(north(600), runner("top"))
-  broker.ring_up(1, "cap", 2)
-  broker.ring_up(2, "mug", 1)
-  expect broker.take_notice(north(600), runner("rest")) == [:arrival("mug", 2)]
-
-  broker.unsubscribe(north(600), runner("rest"))
-  expect broker.boards.is_empty()
-}
-
-// ## Voiding part of a sale
-
-fn Broker.caps_sold(self) -> Int { @level(Shelf { zone: "north", item: "cap" }, 600).sold }
 
 test "the largest total holds, however often and however late the others are sent" {
   var broker = Broker.new(kickoff)
@@ -122,43 +160,11 @@ test "a total that's the whole sale takes nothing from another sale" {
   expect broker.caps_sold() == 7
 }
 
-test "a partly voided sale is repeated as it was rung up, and gets no units back" {
-  var broker = Broker.new(kickoff)
-  broker.ring_up(1, "cap", 12)
-  _ = broker.void_part(receipt(1), 1)
-  broker.ring_up(1, "cap", 12)
-  expect broker.ring_up(1, "cap", 11) fails :conflict
-  expect broker.caps_sold() == 11
-
-  _ = broker.void(receipt(1))
-  broker.ring_up(1, "cap", 12)
-  expect broker.caps_sold() == 0
-}
-
-test "what was handed back is forgotten with its sale" {
-  var broker = Broker.new(kickoff)
-  for round in 1..=2 {
-    broker.ring_up(1, "cap", 3)
-    _ = broker.void_part(receipt(1), 1)
-    expect broker.caps_sold() == 2
-    _ = broker.set_time(kickoff + round * 21_600)
-    expect broker.void_part(receipt(1), 1) fails :unknown_sale
-  }
-}
-
 test "a count or a delivery can only be voided whole, even once it has been" {
   var broker = Broker.new(kickoff)
-  report = Report { kind: each(Kind.count, Kind.delivery), zone: "north", item: "cap", quantity: 2 }
-  _ = broker.publish(receipt(1), report, none, has_memory: true)
+  broker.report(each(Kind.count, Kind.delivery), 1, "cap", 2)
   if each(false, true) { _ = broker.void(receipt(1)) }
   expect broker.void_part(receipt(1), each(1..=3)) fails :not_a_sale
-}
-
-test "part of a sale can be voided when the quotas are full" {
-  var broker = Broker.new(kickoff, Quotas { reports: 1, items: 1 })
-  broker.ring_up(1, "cap", 1_000_000)
-  _ = broker.void_part(receipt(1), 999_999)
-  expect broker.caps_sold() == 1
 }
 
 // ## Times
@@ -169,26 +175,6 @@ test "a sale can be as old as the longest window, and up to a minute ahead" {
   broker.ring_up(2, "cap", 1, kickoff + 60)
   expect broker.ring_up(3, "cap", 1, kickoff - 21_600) fails :too_old
   expect broker.ring_up(3, "cap", 1, kickoff + 61) fails :in_the_future
-}
-
-test "a new count can't be ahead, but its repeat can once the clock is set back" {
-  count = Report { kind: :count, zone: "north", item: "cap", quantity: 5 }
-  var broker = Broker.new(kickoff)
-  expect broker.publish(receipt(1), count, kickoff + 1, has_memory: true) fails :in_the_future
-  _ = broker.publish(receipt(1), count, kickoff, has_memory: true)
-
-  _ = broker.set_time(kickoff - 1)
-  _ = broker.publish(receipt(1), count, kickoff, has_memory: true)
-  expect broker.publish(receipt(2), count, kickoff, has_memory: true) fails :in_the_future
-}
-
-test "a repeat can leave out its time, but can't give another" {
-  var broker = Broker.new(kickoff)
-  broker.ring_up(1, "cap", 1)
-  _ = broker.set_time(kickoff + 5)
-  broker.ring_up(1, "cap", 1)
-  broker.ring_up(1, "cap", 1, kickoff)
-  expect broker.ring_up(1, "cap", 1, kickoff + 5) fails :conflict
 }
 
 test "a sale is forgotten once no window can reach it" {
@@ -202,33 +188,50 @@ test "a sale is forgotten once no window can reach it" {
   broker.ring_up(1, "mug", 1)
 }
 
+test "what was handed back is forgotten with its sale" {
+  var broker = Broker.new(kickoff)
+  for round in 1..=2 {
+    broker.ring_up(1, "cap", 3)
+    _ = broker.void_part(receipt(1), 1)
+    expect broker.caps_sold() == 2
+    _ = broker.set_time(kickoff + round * 21_600)
+    expect broker.void_part(receipt(1), 1) fails :unknown_sale
+  }
+}
+
+// ## Counts that would mislead
+
+test "a new count can't be ahead, but its repeat can once the clock is set back" {
+  var broker = Broker.new(kickoff)
+  expect broker.count(1, "cap", 5, kickoff + 1) fails :in_the_future
+  broker.count(1, "cap", 5, kickoff)
+
+  _ = broker.set_time(kickoff - 1)
+  broker.count(1, "cap", 5, kickoff)
+  expect broker.count(2, "cap", 5, kickoff) fails :in_the_future
+}
+
 test "a count on top of a delivery gets any other refusal first" {
-  delivery = Report { kind: :delivery, zone: "north", item: "cap", quantity: 5 }
-  count = Report { ..delivery, kind: :count }
   var broker = Broker.new(kickoff, Quotas { reports: 2 })
-  _ = broker.publish(receipt(1), delivery, none, has_memory: true)
-  expect broker.publish(receipt(2), count, none, has_memory: true) fails :just_delivered
-  expect broker.publish(receipt(2), count, none, has_memory: false) fails :out_of_memory
-  expect broker.publish(receipt(1), count, none, has_memory: true) fails :conflict
+  broker.deliver(1, "cap", 5)
+  expect broker.count(2, "cap", 5) fails :just_delivered
+  expect broker.report(:count, 2, "cap", 5, has_memory: false) fails :out_of_memory
+  expect broker.count(1, "cap", 5) fails :conflict
 
   broker.ring_up(2, "cap", 1)
-  expect broker.publish(receipt(3), count, none, has_memory: true) fails :too_many_sales
+  expect broker.count(3, "cap", 5) fails :too_many_sales
 }
 
 test "a count is only held up by a delivery in the present second, until each of those is voided" {
-  delivery = Report { kind: :delivery, zone: "north", item: "cap", quantity: 5 }
-  count = Report { ..delivery, kind: :count }
   var broker = Broker.new(kickoff)
-  for number, offset in [0, 0, -1, 1] {
-    _ = broker.publish(receipt(number), delivery, kickoff + offset, has_memory: true)
-  }
+  for number, offset in [0, 0, -1, 1] { broker.deliver(number, "cap", 5, kickoff + offset) }
 
   for number in 0..2 {
-    expect broker.publish(receipt(9), count, none, has_memory: true) fails :just_delivered
+    expect broker.count(9, "cap", 5) fails :just_delivered
     _ = broker.void(receipt(number))
   }
 
-  _ = broker.publish(receipt(9), count, none, has_memory: true)
+  broker.count(9, "cap", 5)
 }
 
 // ## Quotas
@@ -245,27 +248,25 @@ test "a full broker refuses new sales, but takes repeats and voids, and recovers
   broker.ring_up(3, "cap", 1)
 }
 
-test "without memory, a new sale is refused and a repeat is accepted" {
-  var broker = Broker.new(kickoff)
-  cap = Report { kind: :sale, zone: "north", item: "cap", quantity: 1 }
-  _ = broker.publish(receipt(1), cap, none, has_memory: true)
-  _ = broker.publish(receipt(1), cap, none, has_memory: false)
-  expect broker.publish(receipt(2), cap, none, has_memory: false) fails :out_of_memory
+test "part of a sale can be voided when the quotas are full" {
+  var broker = Broker.new(kickoff, Quotas { reports: 1, items: 1 })
+  broker.ring_up(1, "cap", 1_000_000)
+  _ = broker.void_part(receipt(1), 999_999)
+  expect broker.caps_sold() == 1
 }
 
 test "counts and deliveries share the quotas with sales" {
   kind = each(Kind.count, Kind.delivery)
-  cap = Report { kind, zone: "north", item: "cap", quantity: 1 }
   var broker = Broker.new(kickoff, Quotas { reports: 2, items: 1 })
-  _ = broker.publish(receipt(1), cap, none, has_memory: true)
+  broker.report(kind, 1, "cap", 1)
   expect broker.ring_up(2, "mug", 1) fails :too_many_items
-  expect broker.publish(receipt(2), Report { ..cap, item: "mug" }, none, true) fails :too_many_items
-  expect broker.publish(receipt(2), cap, none, has_memory: false) fails :out_of_memory
+  expect broker.report(kind, 2, "mug", 1) fails :too_many_items
+  expect broker.report(kind, 2, "cap", 1, has_memory: false) fails :out_of_memory
 
   broker.ring_up(2, "cap", 1)
   expect broker.ring_up(3, "cap", 1) fails :too_many_sales
-  expect broker.publish(receipt(3), cap, none, has_memory: true) fails :too_many_sales
-  _ = broker.publish(receipt(1), cap, none, has_memory: false)
+  expect broker.report(kind, 3, "cap", 1) fails :too_many_sales
+  broker.report(kind, 1, "cap", 1, has_memory: false)
 }
 
 test "an item takes up room until its last sale is forgotten" {
@@ -284,6 +285,15 @@ test "the quota on rankings doesn't stop anyone from joining one that's there" {
   broker.subscribe(north(60), runner("a"), top_three)
   expect broker.subscribe(north(61), runner("b"), top_three) fails :too_many_rankings
   broker.subscribe(north(60), runner("b"), top_three)
+}
+
+// ## Memory
+
+test "without memory, a new sale is refused and a repeat is accepted" {
+  var broker = Broker.new(kickoff)
+  broker.ring_up(1, "cap", 1)
+  broker.report(:sale, 1, "cap", 1, has_memory: false)
+  expect broker.report(:sale, 2, "cap", 1, has_memory: false) fails :out_of_memory
 }
 
 test "room is kept for each item that a ranking doesn't have yet" {
@@ -571,8 +581,7 @@ const short_scopes: List<Scope> = [
 fn broker_that_sold(quantities: [Int]) -> Broker {
   var broker = broker_with(short_scopes)
   for number, (item, _, time) in large_sales {
-    count = Report { kind: :count, zone: "north", item, quantity: 14 }
-    _ = broker.publish(receipt(100 + number), count, kickoff - 1, has_memory: true)
+    broker.count(100 + number, item, 14, kickoff - 1)
     if quantities[number] > 0 { broker.ring_up(number, item, quantities[number], time) }
   }
 
