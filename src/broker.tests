@@ -334,7 +334,128 @@ test "room is kept for each subscription's places, until it ends" {
   expect broker.places_followed() == 13
 }
 
-// ## Against a fresh count
+// ## Against the plain model
+
+// Does each thing to both the broker and the model, and then compares them. A runner's slot is the
+// position of its question, and is its client id too.
+type Trial {
+  questions: List<Question>,
+  broker: Broker = Broker.new(kickoff),
+  runners: Map<Int, Runner> = Map(),  // by slot, for those that are subscribed
+  remembered: List<PlainReport> = [],
+  standing: List<PlainReport> = [],  // those of them that haven't been voided
+}
+
+fn scope_of(question: Question) -> Scope {
+  Question { verb, zone, window, .. } = question
+  if verb == "LOW" { return Scope { subject: :running_out(zone), window } }
+  Scope { subject: :best_sellers(if zone == "*" { :stadium } else { :zone(zone) }), window }
+}
+
+fn subscriber_of(slot: Int) -> Subscriber { Subscriber { client: ClientId(slot), name: "top" } }
+
+table verb_of(kind: Kind) -> Str {
+  :sale     => "SALE"
+  :count    => "COUNT"
+  :delivery => "DELIVER"
+}
+
+// Every question begins with a runner.
+fn Trial.new(questions: [Question]) -> Trial {
+  var trial = Trial { questions }
+  for slot in 0..questions.size { trial.toggle_subscription(slot) }
+
+  trial
+}
+
+// The report is dated `offset` seconds from now.
+fn Trial.publish(edit self, number: Int, report: Report, offset: Int) {
+  Report { kind, zone, item, quantity } = report
+  time = @broker.now + offset
+  plain = PlainReport { verb: verb_of(kind), receipt: "{number}", zone, item, quantity, time }
+  is_new = not @remembers(number)
+  var woken = Set<ClientId>()
+  if not is_new and not @remembered.has(plain) {
+    expect @broker.publish(receipt(number), report, time, has_memory: true) fails :conflict
+  } else if is_new and kind is :count and offset > 0 {
+    expect @broker.publish(receipt(number), report, time, has_memory: true) fails :in_the_future
+  } else {
+    woken = @broker.publish(receipt(number), report, time, has_memory: true)
+    if is_new {
+      @remembered.push(plain)
+      @standing.push(plain)
+    }
+  }
+
+  @compare(woken)
+}
+
+fn Trial.void(edit self, number: Int) {
+  var woken = Set<ClientId>()
+  if @remembers(number) {
+    woken = @broker.void(receipt(number))
+    @standing.retain(report => report.receipt != "{number}")
+  } else {
+    expect @broker.void(receipt(number)) fails :unknown_sale
+  }
+
+  @compare(woken)
+}
+
+fn Trial.move_clock(edit self, seconds: Int) {
+  now = @broker.now + seconds
+  @remembered.retain(report => now - report.time < 21_600)
+  @standing.retain(report => now - report.time < 21_600)
+  woken = @broker.set_time(now)
+  @compare(woken)
+}
+
+fn Trial.toggle_subscription(edit self, slot: Int) {
+  question = @questions[slot]
+  if @runners.swap_remove(slot) is none {
+    places = Places { first: question.first, last: question.last }
+    @broker.subscribe(scope_of(question), subscriber_of(slot), places)
+    @runners[slot] = Runner.new()
+    _ = @pass_on_notice(slot)
+  } else {
+    @broker.unsubscribe(scope_of(question), subscriber_of(slot))
+  }
+
+  @compare(woken: Set())
+}
+
+fn Trial.remembers(self, number: Int) -> Bool {
+  @remembered.any(report => report.receipt == "{number}")
+}
+
+// Returns whether the runner had one.
+fn Trial.pass_on_notice(edit self, slot: Int) -> Bool {
+  changes = @broker.take_notice(scope_of(@questions[slot]), subscriber_of(slot))
+    else panic("the subscription is gone")
+  if not changes.is_empty() { @runners[slot].hear(protocol.notice_line("top", changes)) }
+  not changes.is_empty()
+}
+
+// Only the runners that were woken get a notice, so one that's missed is left with a stale ranking.
+fn Trial.compare(edit self, woken: Set<ClientId>) {
+  now = @broker.now
+  for slot in @runners.keys() {
+    if woken.has(ClientId(slot)) { expect @pass_on_notice(slot) }
+
+    question = @questions[slot]
+    scope = scope_of(question)
+    expect @runners[slot].ranking() == model.fresh_count(@standing, question, now)
+    expect new_board(scope, @broker.ledger, now).leaders == @broker.leaders(scope)
+
+    Question { zone, window, .. } = question
+    if zone == "*" { continue }
+    for item in Item.all {
+      level = @broker.level(Shelf { zone, item: item.name }, window)
+      expect level.left == model.left(@standing, zone, item.name, now)
+      expect level.sold == model.sold(@standing, zone, item.name, window, now)
+    }
+  }
+}
 
 // With so few of each, steps often tie, overlap and meet the edge of a window.
 type Item = cap | mug | pin | scarf
@@ -344,178 +465,48 @@ type Few = Int where 1 <= it <= 3
 type Seconds = Int where -4 <= it <= 4
 type Slot = Int where 0 <= it < 5
 
-type Step =
+// These reuse receipts, and runners come and go.
+type SalesStep =
   | sell(Receipt, Zone, Item, Few, offset: Seconds)
   | void(Receipt)
   | move_clock(Seconds)
   | toggle_subscription(Slot)
 
-const questions: List<Question> = [
-  Question { zone: "north", window: 5, first: 1, last: 2 },
-  Question { zone: "north", window: 5, first: 2, last: 4 },
-  Question { zone: "south", window: 1, first: 1, last: 1 },
-  Question { zone: "*", window: 3, first: 1, last: 100 },
-  Question { zone: "*", window: 9, first: 3, last: 3 },
-]
+test "after every step, each runner's notices add up to a fresh count" (steps: List<SalesStep>) {
+  var trial = Trial.new([
+    Question { zone: "north", window: 5, first: 1, last: 2 },
+    Question { zone: "north", window: 5, first: 2, last: 4 },
+    Question { zone: "south", window: 1, first: 1, last: 1 },
+    Question { zone: "*", window: 3, first: 1, last: 100 },
+    Question { zone: "*", window: 9, first: 3, last: 3 },
+  ])
 
-fn scope_of(slot: Slot) -> Scope {
-  Question { zone, window, .. } = questions[slot]
-  area: Area = if zone == "*" { :stadium } else { :zone(zone) }
-  Scope { subject: :best_sellers(area), window }
-}
-
-fn subscriber_of(slot: Slot) -> Subscriber { Subscriber { client: ClientId(slot), name: "top" } }
-
-type Trial {
-  broker: Broker = Broker.new(kickoff),
-  runners: Map<Slot, Runner> = Map(),
-  sales: List<PlainReport> = [],  // the ones that haven't been voided
-  used_receipts: Set<Receipt> = Set(),
-}
-
-// Returns the clients that the step woke.
-fn Trial.take_step(edit self, step: Step) -> Set<ClientId> {
-  match step {
-    :sell(number, zone, item, quantity, offset) => {
-      time = @broker.now + offset
-      is_new = @used_receipts.add(number)
-      if is_new {
-        @sales.push(PlainReport {
-          receipt: "{number}",
-          zone: zone.name,
-          item: item.name,
-          quantity,
-          time,
-        })
+  for step in steps {
+    match step {
+      :sell(number, zone, item, quantity, offset) => {
+        sale = Report { kind: :sale, zone: zone.name, item: item.name, quantity }
+        trial.publish(number, sale, offset)
       }
-
-      @broker.publish(
-        receipt(number),
-        Report { kind: :sale, zone: zone.name, item: item.name, quantity },
-        time,
-        has_memory: true,
-      ) catch e {
-        expect e == :conflict and not is_new
-        Set()
-      }
-    }
-    :void(number) => {
-      @sales.retain(sale => sale.receipt != "{number}")
-      @broker.void(receipt(number)) catch e {
-        expect e == :unknown_sale and not @used_receipts.has(number)
-        Set()
-      }
-    }
-    :move_clock(seconds) => @broker.set_time(@broker.now + seconds)
-    :toggle_subscription(slot) => {
-      if @runners.swap_remove(slot) is not none {
-        @broker.unsubscribe(scope_of(slot), subscriber_of(slot))
-        return Set()
-      }
-
-      places = Places { first: questions[slot].first, last: questions[slot].last }
-      @broker.subscribe(scope_of(slot), subscriber_of(slot), places)
-      @runners[slot] = Runner.new()
-      Set.of([ClientId(slot)])
+      :void(number) => trial.void(number)
+      :move_clock(seconds) => trial.move_clock(seconds)
+      :toggle_subscription(slot) => trial.toggle_subscription(slot)
     }
   }
 }
-
-test "after every step, each runner's notices add up to a fresh count" (steps: List<Step>) {
-  var trial = Trial {}
-  everyone = List.filled_by(questions.size, slot => Step.toggle_subscription(slot))
-  for step in everyone + steps {
-    woken = trial.take_step(step)
-    for slot, edit follower in trial.runners {
-      if woken.has(ClientId(slot)) {
-        changes = trial.broker.take_notice(scope_of(slot), subscriber_of(slot))
-          else panic("the subscription is gone")
-        expect step is :toggle_subscription(_) or not changes.is_empty()
-        if not changes.is_empty() { follower.hear(protocol.notice_line("top", changes)) }
-      }
-
-      expect follower.ranking() == model.fresh_count(trial.sales, questions[slot], trial.broker.now)
-    }
-  }
-}
-
-// ## Stock, against a fresh reckoning
 
 // Reports are dated around now, and around the time when they'd be forgotten.
-type Era = recent | oldest
+table Era | offset: Int {
+  recent  | 0
+  oldest  | -21_595
+}
 
+// Each report here has a new receipt.
 type StockStep =
   | report(Kind, Zone, Item, Few, Era, Seconds)
   | count_nothing(Item, Seconds)
   | void(Receipt)
   | move_clock(Seconds)
   | skip_six_hours
-
-const low_questions: List<Question> = [
-  Question { verb: "LOW", zone: "north", window: 1, first: 1, last: 100 },
-  Question { verb: "LOW", zone: "north", window: 4, first: 1, last: 100 },
-  Question { verb: "LOW", zone: "north", window: 4, first: 2, last: 3 },
-  Question { verb: "LOW", zone: "south", window: 21_600, first: 1, last: 100 },
-]
-
-fn low_scope(question: Question) -> Scope {
-  Scope { subject: :running_out(question.zone), window: question.window }
-}
-
-type StockTrial {
-  broker: Broker = Broker.new(kickoff),
-  reports: List<PlainReport> = [],  // the ones that are remembered and haven't been voided
-  receipts_used: Int = 0,
-}
-
-fn StockTrial.report(edit self, report: Report, time: Second) -> Set<ClientId> {
-  Report { kind, zone, item, quantity } = report
-  verb = match kind {
-    :sale => "SALE"
-    :count => "COUNT"
-    :delivery => "DELIVER"
-  }
-
-  number = @receipts_used
-  @receipts_used += 1
-  if kind is :count and time > @broker.now {
-    expect @broker.publish(receipt(number), report, time, has_memory: true) fails :in_the_future
-    return Set()
-  }
-
-  @reports.push(PlainReport { verb, receipt: "{number}", zone, item, quantity, time })
-  @broker.publish(receipt(number), report, time, has_memory: true)
-}
-
-fn StockTrial.move_clock(edit self, seconds: Int) -> Set<ClientId> {
-  now = @broker.now + seconds
-  @reports.retain(report => now - report.time < 21_600)
-  @broker.set_time(now)
-}
-
-// Returns the clients that the step woke.
-fn StockTrial.take_step(edit self, step: StockStep) -> Set<ClientId> {
-  match step {
-    :report(kind, zone, item, quantity, era, offset) => {
-      time = @broker.now + offset - if era is :oldest { 21_595 } else { 0 }
-      @report(Report { kind, zone: zone.name, item: item.name, quantity }, time)
-    }
-    :count_nothing(item, offset) => {
-      time = @broker.now + offset
-      @report(Report { kind: :count, zone: "north", item: item.name, quantity: 0 }, time)
-    }
-    :void(number) => {
-      is_live = @reports.any(report => report.receipt == "{number}")
-      @reports.retain(report => report.receipt != "{number}")
-      @broker.void(receipt(number)) catch e {
-        expect e == :unknown_sale and not is_live
-        Set()
-      }
-    }
-    :move_clock(seconds) => @move_clock(seconds)
-    :skip_six_hours => @move_clock(21_597)
-  }
-}
 
 // Several items begin close to running out.
 const stocked: List<StockStep> = [
@@ -530,32 +521,29 @@ const stocked: List<StockStep> = [
 ]
 
 test "after every step, stock and its rankings match a fresh reckoning" (steps: List<StockStep>) {
-  var trial = StockTrial {}, runners = low_questions.map(_ => Runner.new())
-  for slot, question in low_questions {
-    places = Places { first: question.first, last: question.last }
-    trial.broker.subscribe(low_scope(question), subscriber_of(slot), places)
-  }
+  var trial = Trial.new([
+    Question { verb: "LOW", zone: "north", window: 1, first: 1, last: 100 },
+    Question { verb: "LOW", zone: "north", window: 4, first: 1, last: 100 },
+    Question { verb: "LOW", zone: "north", window: 4, first: 2, last: 3 },
+    Question { verb: "LOW", zone: "south", window: 21_600, first: 1, last: 100 },
+  ])
 
+  var next_receipt = 0
   for step in stocked + steps {
-    woken = trial.take_step(step)
-    now = trial.broker.now
-    for slot, question in low_questions {
-      if woken.has(ClientId(slot)) {
-        changes = trial.broker.take_notice(low_scope(question), subscriber_of(slot))
-          else panic("the subscription is gone")
-        runners[slot].hear(protocol.notice_line("top", changes))
+    match step {
+      :report(kind, zone, item, quantity, era, offset) => {
+        report = Report { kind, zone: zone.name, item: item.name, quantity }
+        trial.publish(next_receipt, report, era.offset + offset)
+        next_receipt += 1
       }
-
-      expect runners[slot].ranking() == model.fresh_count(trial.reports, question, now)
-      expect new_board(low_scope(question), trial.broker.ledger, now).leaders
-        == trial.broker.leaders(low_scope(question))
-
-      Question { zone, window, .. } = question
-      for item in Item.all {
-        level = trial.broker.level(Shelf { zone, item: item.name }, window)
-        expect level.left == model.left(trial.reports, zone, item.name, now)
-        expect level.sold == model.sold(trial.reports, zone, item.name, window, now)
+      :count_nothing(item, offset) => {
+        count = Report { kind: :count, zone: "north", item: item.name, quantity: 0 }
+        trial.publish(next_receipt, count, offset)
+        next_receipt += 1
       }
+      :void(number) => trial.void(number)
+      :move_clock(seconds) => trial.move_clock(seconds)
+      :skip_six_hours => trial.move_clock(21_597)
     }
   }
 }
