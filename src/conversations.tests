@@ -1,9 +1,9 @@
 // Draws command lines for several connections, sends them to the real main, and compares every byte
 // that comes back with a plain server's.
 import tasks
-import server/scenarios { checkpoint, close, move_clock, wait, write_bytes }
-import ./main
+import server/scenarios { checkpoint, close, move_clock, write_bytes }
 import ./plain_server { PlainServer }
+import ./scenes { this_second, wait_for_next_second, with_server }
 
 with scenarios
 
@@ -152,12 +152,12 @@ fn Conversation.take_step(edit self, step: Step) {
 }
 
 fn Conversation.read_the_clock(edit self) {
-  @now = checkpoint().at / 1000
+  @now = this_second()
   @plain.set_time(@now)
 }
 
 fn Conversation.next_second(edit self) {
-  wait(Duration.from_ms(1010 - checkpoint().at % 1000))
+  wait_for_next_second()
   @read_the_clock()
   @say(0, [])
 }
@@ -218,8 +218,8 @@ const opening: List<Step> = [
 ]
 
 fn converse(steps: [Step]) {
-  scenarios.run(main.main, settings: ["--listen", "127.0.0.1:8090"], () => {
-    now = checkpoint().at / 1000
+  with_server(() => {
+    now = this_second()
     var conversation = Conversation { plain: PlainServer.new(now), now }
     for step in opening + steps { conversation.take_step(step) }
   })

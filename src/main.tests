@@ -4,12 +4,9 @@ import server/scenarios {
   checkpoint, close, kill, move_clock, send_sigterm, start, wait, write_bytes, write_bytes_until,
 }
 import ./model { PlainReport, Question, Runner }
+import ./scenes { this_second, wait_for_next_second, with_server }
 
 with scenarios
-
-fn with_server(scenario: fn()) {
-  scenarios.run(main, settings: ["--listen", "127.0.0.1:8090"], scenario)
-}
 
 // Sends text on the named connection, which stays open, and returns what arrives soon after.
 fn send(connection: Str, text: Str) -> Text {
@@ -91,7 +88,7 @@ test "when tills race to void parts of a sale, the largest total holds" {
 
 test "when a count races a delivery, it's either from before the delivery or refused" {
   with_server(() => {
-    wait(Duration.from_ms(1010 - checkpoint().at % 1000))
+    wait_for_next_second()
     scripts = ["DELIVER a 1 east hat 50\n", "COUNT b 1 east hat 7\n"]
     replies = simulate(only: [], () => tasks.map_index(2, i => send("stand-{i}", scripts[i])))
     expect replies[0] == "OK\n"
@@ -264,9 +261,9 @@ test "rankings follow the clock when it's set forward or back" {
 test "a sale that's made just after the broker was held up counts for its whole window" {
   with_server(() => {
     _ = send("ann", "SUB top north 60 1-5\n")
-    wait(Duration.from_ms(1010 - checkpoint().at % 1000))
+    wait_for_next_second()
     move_clock(2m)
-    stand_time: Text = each("", " {checkpoint().at / 1000}")
+    stand_time: Text = each("", " {this_second()}")
     expect send("stand", "SALE s1 1 north cap 1{stand_time}\n") == "OK\n"
     wait(58s)
     expect receive("ann") == "NOTICE top arrive:cap:1\n"

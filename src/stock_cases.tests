@@ -1,20 +1,20 @@
 // The owner's cases for stock and for voiding part of a sale, each on a fresh broker and one
 // connection. T is the broker's time as a case begins. With no arrow, a line brings no notice, and
 // a command gets OK.
-import server/scenarios { checkpoint, wait, write_bytes }
-import ./main
+import server/scenarios { write_bytes }
+import ./scenes { this_second, wait_for_next_second, wait_for_second, with_server }
 
 with scenarios
 
 fn play(script: Str) {
-  scenarios.run(main.main, settings: ["--listen", "127.0.0.1:8090"], () => {
-    wait(Duration.from_ms(1010 - checkpoint().at % 1000))
-    start = checkpoint().at / 1000
+  with_server(() => {
+    wait_for_next_second()
+    start = this_second()
     for line in script.lines() {
       (command, answers) = line.cut_text("->")
       var sent = "", usual = "OK\n"
       if command.strip_prefix("at ") is some(time) {
-        wait(Duration.from_ms(time_of(time.trim(), start) * 1000 + 10 - checkpoint().at))
+        wait_for_second(time_of(time.trim(), start))
         usual = ""
       } else {
         words = command.words().map(word => dated(word, start))
