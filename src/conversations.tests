@@ -14,10 +14,10 @@ const client_count = 3
 
 type Client = Int where 0 <= it < client_count
 type Stand = s1 | s2 | s3
-type Receipt = Int where 0 <= it < 4
+type Receipt = Int where 0 <= it < 6
 type Zone = north | south
 type Item = cap | mug | pin | scarf
-type Few = Int where 1 <= it <= 3
+type Few = Int where 1 <= it <= 5
 type FewOrNone = Int where 0 <= it <= 5
 type SubscriptionName = top | rest | low | extra
 
@@ -59,12 +59,6 @@ table Mistake | line: Str {
   no_command  | "HELLO"
 }
 
-table Verb | word: Str {
-  sale     | "SALE"
-  count    | "COUNT"
-  delivery | "DELIVER"
-}
-
 type Line =
   | sale(Stand, Receipt, Zone, Item, Few, Offset?)
   | count(Stand, Receipt, Zone, Item, FewOrNone, Offset?)
@@ -72,10 +66,6 @@ type Line =
   | repeat_last_report
   | void(Stand, Receipt)
   | void_part(Stand, Receipt, FewOrNone)
-  | large_sale(Offset?)
-  | void_of_large_sale(FewOrNone?)
-  | report_of_caps(Verb, Receipt, Few, Offset?)
-  | void_of_caps(Verb, Receipt)
   | stock(Zone, Item, Span)
   | subscribe(SubscriptionName, Interest)
   | low(SubscriptionName, Interest)
@@ -106,12 +96,6 @@ fn Conversation.text_of(edit self, line: Line) -> Text {
     :repeat_last_report => @last_report
     :void(stand, receipt) => "VOID {stand.name} {receipt}"
     :void_part(stand, receipt, quantity) => "VOID {stand.name} {receipt} {quantity}"
-    :large_sale(offset) => @report("SALE large 1 north cap 5", offset)
-    :void_of_large_sale(none) => "VOID large 1"
-    :void_of_large_sale(some(quantity)) => "VOID large 1 {quantity}"
-    :report_of_caps(verb, receipt, quantity, offset) =>
-      @report("{verb.word} {verb.name} {receipt} north cap {quantity}", offset)
-    :void_of_caps(verb, receipt) => "VOID {verb.name} {receipt}"
     :stock(zone, item, span) => "STOCK {zone.name} {span.seconds} {item.name}"
     :subscribe(name, interest) => "SUB {name.name} {interest.words}"
     :low(name, interest) => "LOW {name.name} {interest.words}"
@@ -196,7 +180,8 @@ fn Conversation.say(edit self, speaker: Client, lines: [Line]) {
   if is_closed { @say(speaker, []) }  // It connects again.
 }
 
-// Every conversation begins with rankings that have something in them, and runners to tell.
+// Every conversation begins with rankings that have something in them, and runners to tell. This
+// takes each stand's first two receipts.
 const opening: List<Step> = [
   :next_second,
   :say_together(0, :subscribe(:top, :north_top), :subscribe(:rest, :stadium_all), :time),
@@ -213,9 +198,11 @@ const opening: List<Step> = [
     2,
     :count(:s3, 0, :north, :cap, 2, :just_now),
     :count(:s3, 1, :north, :mug, 1, :a_moment_ago),
-    :count(:s3, 2, :north, :pin, 0, :long_ago),
+    :count(:s2, 0, :north, :pin, 0, :long_ago),
   ),
 ]
+
+type SpareReceipt = Int where 2 <= it < 6
 
 fn converse(steps: [Step]) {
   with_server(() => {
@@ -225,40 +212,66 @@ fn converse(steps: [Step]) {
   })
 }
 
+// ## Tests
+
+const caps_in_stock = Line.stock(:north, :cap, :longest)
+
 test "every reply and notice is what a plain server would send" (steps: List<Step>) {
   converse(steps)
 }
 
 // Drawn lines seldom void one sale several times, so here every other step does.
-test "so it is while a sale comes back bit by bit" (steps: List<(FewOrNone, Step)>) {
-  var all: List<Step> = [:say(2, :large_sale(:just_now))]
-  for (quantity, step) in steps {
-    all.push(:say_together(2, :void_of_large_sale(quantity), :stock(:north, :cap, :longest), :time))
+test "the broker matches a plain server while a sale comes back bit by bit" (
+  steps: List<(FewOrNone, Step)>,
+) {
+  receipt: SpareReceipt = 2
+  var all: List<Step> = [:say(2, :sale(:s2, receipt, :north, :cap, 5, :just_now))]
+  for (total, step) in steps {
+    all.push(:say_together(2, :void_part(:s2, receipt, total), caps_in_stock, :time))
     all.push(step)
   }
 
   converse(all)
 }
 
+// Each kind of report has a stand to itself, so that fewer of them conflict.
+table Verb | stand: Stand {
+  sale     | :s1
+  count    | :s2
+  delivery | :s3
+}
+
+type Caps = Int where 1 <= it <= 3
+
 type ShelfStep =
-  | report(Verb, Receipt, Few)
-  | timed_report(Verb, Receipt, Few, Offset)
-  | void(Verb, Receipt)
+  | report(Verb, SpareReceipt, Caps)
+  | timed_report(Verb, SpareReceipt, Caps, Offset)
+  | void(Verb, SpareReceipt)
   | set_clock(Offset)
 
-// Nor do they often meet on one shelf in one second, so here they're all about the same caps.
-test "so it is while one shelf is counted and restocked" (steps: List<ShelfStep>) {
+fn line_about_caps(verb: Verb, receipt: Receipt, units: Few, offset: Offset?) -> Line {
+  match verb {
+    :sale => :sale(verb.stand, receipt, :north, :cap, units, offset)
+    :count => :count(verb.stand, receipt, :north, :cap, units, offset)
+    :delivery => :delivery(verb.stand, receipt, :north, :cap, units, offset)
+  }
+}
+
+// Drawn lines seldom meet on one shelf in one second, so here they're all about the same caps.
+test "the broker matches a plain server while one shelf is counted and restocked" (
+  steps: List<ShelfStep>,
+) {
   var all = List<Step>()
   for step in steps {
     all.push(match step {
-      :report(verb, receipt, units) => :say(2, :report_of_caps(verb, receipt, units, none))
+      :report(verb, receipt, units) => :say(2, line_about_caps(verb, receipt, units, none))
       :timed_report(verb, receipt, units, offset) =>
-        :say(2, :report_of_caps(verb, receipt, units, offset))
-      :void(verb, receipt) => :say(2, :void_of_caps(verb, receipt))
+        :say(2, line_about_caps(verb, receipt, units, offset))
+      :void(verb, receipt) => :say(2, :void(verb.stand, receipt))
       :set_clock(offset) => :set_clock(offset)
     })
 
-    all.push(:say(2, :stock(:north, :cap, :longest)))
+    all.push(:say(2, caps_in_stock))
   }
 
   converse(all)
