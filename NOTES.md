@@ -34,6 +34,7 @@ A *report* is a sale, a count or a delivery.
 - Commands and names are case-sensitive, and a line has at most 512 bytes.
 - An item that's pushed down a place has moved.
 - A connection is closed after an hour of silence if it has no subscriptions, after 30 seconds in
-  the middle of a line, or when its socket is full and it has read nothing for a minute.
+  the middle of a line, or when its socket is full and it has read nothing for a minute. Reading
+  as slowly as 200 bytes a second can look like reading nothing.
 - Where it can, the broker says why it's closing a connection, with `BYE` and then `idle`,
   `line_too_long`, `full` or `shutting_down`.

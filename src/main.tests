@@ -5,6 +5,7 @@ import server/scenarios {
 }
 import ./model { PlainReport, Question, Runner }
 import ./scenes { this_second, wait_for_next_second, with_server }
+import ./transcripts { play }
 
 with scenarios
 
@@ -27,6 +28,22 @@ fn ranking_from(received: Str) -> List<Text> {
   }
 
   runner.ranking()
+}
+
+test "README.md's example runs as shown" {
+  play("""
+    SALE stand-1 1001 north scarf 3
+    SALE stand-1 1002 north cap 2
+    SUB top north 600 1-2               -> OK, NOTICE top arrive:scarf:1 arrive:cap:2
+    SALE stand-2 1001 north shirt-9 10  -> OK, NOTICE top depart:cap:2 arrive:shirt-9:1 move:scarf:1:2
+    SALE stand-2 1002 north shirt-9 4
+    VOID stand-1 1001                   -> OK, NOTICE top depart:scarf:2 arrive:cap:2
+    COUNT ann 1 south mug 20
+    LOW low south 600 1-5
+    SALE stand-3 1001 south mug 12      -> OK, NOTICE low arrive:mug:1
+    STOCK south 600 mug                 -> OK 8 12
+    DELIVER ann 2 south mug 50          -> OK, NOTICE low depart:mug:1
+    """)
 }
 
 // ## Stands
